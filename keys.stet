@@ -1,0 +1,101 @@
+// Keys of several parts, and the bytes that they become. Comparing two keys' bytes gives the same
+// answer as comparing the keys part by part.
+//
+// No field's bytes are the start of another's of the same kind. So a later part is only compared
+// when the earlier ones are equal, and inverting a field's bytes exactly reverses its order.
+
+pub module
+
+import time { Date }
+
+pub type Kind = int | float | bool | date | text | bytes
+pub type Order = ascending | descending
+
+// Describes one position in a key.
+pub data Part { kind: Kind, order: Order = :ascending }
+
+// The value of one part. A key is a list of these, with one for each part.
+pub type Field = int(Int) | float(F64) | bool(Bool) | date(Date) | text(Text) | bytes(List<u8>)
+
+// Why some fields don't match the parts. A position counts from 0.
+pub type Mismatch =
+  | wrong_count(parts: Int, fields: Int)
+  | wrong_kind(position: Int, expected: Kind, given: Kind)
+
+Mismatch is Shown {
+  fn text(self) -> Text {
+    match self {
+      :wrong_count(parts, fields) =>
+        "a key has {parts.with_noun("part", "parts")}, but was given {fields}"
+      :wrong_kind(position, expected, given) =>
+        "part {position} of a key is {expected}, but was given {given}"
+    }
+  }
+}
+
+pub fn Field.kind(self) -> Kind {
+  match self {
+    :int(_) => :int
+    :float(_) => :float
+    :bool(_) => :bool
+    :date(_) => :date
+    :text(_) => :text
+    :bytes(_) => :bytes
+  }
+}
+
+// Returns the bytes of a whole key.
+pub fn encode(parts: [Part], key: [Field]) -> List<u8> fails Mismatch {
+  if key.size < parts.size { fail :wrong_count(parts.size, key.size) }
+  encode_leading(parts, key)
+}
+
+// Returns the bytes of a key's first few fields. A whole key's bytes start with these exactly when
+// the key starts with those fields.
+pub fn encode_leading(parts: [Part], fields: [Field]) -> List<u8> fails Mismatch {
+  if fields.size > parts.size { fail :wrong_count(parts.size, fields.size) }
+
+  var out = List<u8>()
+  for position, field in fields {
+    expected = parts[position].kind
+    if field.kind() != expected { fail :wrong_kind(position, expected, field.kind()) }
+
+    start = out.size
+    write_field(edit out, field)
+    if parts[position].order is :descending { invert(edit out[start..]) }
+  }
+
+  out
+}
+
+// Flipping this bit of a whole number puts the negative ones first.
+const sign_bit: u64 = 1 << 63
+
+// In a text or bytes, a zero is always followed by one of these, which says what it means. The end
+// is the lower, so that "a" comes before "a\0".
+const end_mark: u8 = 0x00
+const zero_mark: u8 = 0xff
+
+fn write_field(edit out: List<u8>, field: Field) {
+  match field {
+    :int(number) => out.put_be64(u64.wrap(number) ^ sign_bit)
+    :float(number) => out.put_be64(number.ordered_bits())
+    :bool(flag) => out.push(if flag { 1 } else { 0 })
+    :date(date) => out.put_be32(u32((date.year * 256 + date.month) * 256 + date.day))
+    :text(text) => write_escaped(edit out, text.bytes)
+    :bytes(bytes) => write_escaped(edit out, bytes)
+  }
+}
+
+fn write_escaped(edit out: List<u8>, bytes: [u8]) {
+  for byte in bytes {
+    out.push(byte)
+    if byte == 0 { out.push(zero_mark) }
+  }
+
+  out.extend([0, end_mark])
+}
+
+fn invert(edit bytes: [u8]) {
+  for edit byte in bytes { byte = ~byte }
+}

@@ -1,0 +1,68 @@
+import random
+import ./model
+
+fn encoded(field: Field, order: Order = :ascending) -> List<u8> {
+  encode([Part { kind: field.kind(), order }], [field])
+}
+
+test "the format, worked by hand" {
+  expect encoded(:int(-1)) == [0x7f, 0xff, 0xff, 0xff, 0xff, 0xff, 0xff, 0xff]
+  expect encoded(:int(258)) == [0x80, 0, 0, 0, 0, 0, 1, 2]
+  expect encoded(:float(1.0)) == [0xbf, 0xf0, 0, 0, 0, 0, 0, 0]
+  expect encoded(:bool(true)) == [1]
+  expect encoded(model.date("2027-01-08")) == [0x07, 0xeb, 1, 8]
+  expect encoded(:text("a\0b")) == ['a', 0, 0xff, 'b', 0, 0]
+  expect encoded(:bytes([1, 0]), :descending) == [0xfe, 0xff, 0, 0xff, 0xff]
+}
+
+test "awkward fields sort in their order, or its reverse" {
+  fields = model.awkward_fields(each(Kind.all))
+  for i in 1..fields.size {
+    expect encoded(fields[i - 1]) < encoded(fields[i])
+    expect encoded(fields[i - 1], :descending) > encoded(fields[i], :descending)
+  }
+}
+
+fn expect_same_order(parts: [Part], a: [Field], b: [Field]) {
+  sign = model.compare(parts, a, b)
+  expect (encode(parts, a) < encode(parts, b)) == (sign < 0)
+  expect (encode(parts, a) == encode(parts, b)) == (sign == 0)
+}
+
+test "keys' bytes compare as the keys do" (parts: List<Part>, seed: Int) {
+  var rng = random.new(seed)
+  a = model.random_key(edit rng, parts)
+  other = model.random_key(edit rng, parts)
+  for tied in 0..=parts.size { expect_same_order(parts, a, a[..tied] + other[tied..]) }
+}
+
+test "any two fields of one kind compare as their bytes do" (fields: List<Field>, order: Order) {
+  for a in fields {
+    for b in fields.filter(field => field.kind() == a.kind()) {
+      expect_same_order([Part { kind: a.kind(), order }], [a], [b])
+    }
+  }
+}
+
+test "bytes start with leading fields' only if the key does" (parts: List<Part>, seed: Int) {
+  var rng = random.new(seed)
+  key = model.random_key(edit rng, parts)
+  other = model.random_key(edit rng, parts)
+  for tied in 0..parts.size {
+    leading = key[..tied] + [other[tied]]
+    expect encode(parts, key).starts_with(encode_leading(parts, leading))
+      == (model.compare(parts, key, leading) == 0)
+  }
+}
+
+test "fields that don't match the parts are refused" {
+  parts = [Part { kind: :text }, Part { kind: :int }]
+  expect encode(parts, [:text("a")]) fails :wrong_count(2, 1)
+  expect encode(parts, [:text("a"), :int(1), :int(2)]) fails :wrong_count(2, 3)
+  expect encode(parts, [:text("a"), :float(1.0)]) fails :wrong_kind(1, :int, :float)
+  expect encode_leading(parts, [:bytes(['a'])]) fails :wrong_kind(0, :text, :bytes)
+  expect encode_leading(parts, []) == []
+}
+
+expect "{Mismatch.wrong_count(2, 3)}" == "a key has 2 parts, but was given 3"
+expect "{Mismatch.wrong_kind(1, :int, :text)}" == "part 1 of a key is int, but was given text"

@@ -1,0 +1,94 @@
+// The plain version of the package's rules, for tests to compare it with. It's written from
+// SPEC.md, and knows nothing about bytes or trees.
+import random { Rng }
+import time { Date }
+import ./keys { Field, Kind, Part }
+
+// Compares two keys part by part, as far as the shorter one goes. Returns -1 if `a` comes first, 1
+// if `b` does, and 0 if they tie.
+pub fn compare(parts: [Part], a: [Field], b: [Field]) -> Int {
+  for i in 0..min(a.size, b.size) {
+    sign = compare_fields(a[i], b[i])
+    if sign != 0 {
+      return if parts[i].order is :descending { -sign } else { sign }
+    }
+  }
+
+  0
+}
+
+fn compare_fields(a: Field, b: Field) -> Int {
+  match (a, b) {
+    (:int(x), :int(y)) => compare_values(x, y)
+    (:float(x), :float(y)) => compare_floats(x, y)
+    (:bool(x), :bool(y)) => compare_values(x, y)
+    (:date(x), :date(y)) => compare_values(x, y)
+    (:text(x), :text(y)) => compare_values(x, y)
+    (:bytes(x), :bytes(y)) => compare_values(x, y)
+    else => panic("the fields are of different kinds")
+  }
+}
+
+fn compare_floats(a: F64, b: F64) -> Int {
+  if a.is_nan() or b.is_nan() { return compare_values(a.is_nan(), b.is_nan()) }
+  compare_values((a, F64(1).copysign(a)), (b, F64(1).copysign(b)))
+}
+
+fn compare_values<T: Ordered>(a: T, b: T) -> Int {
+  if a < b { -1 } else if b < a { 1 } else { 0 }
+}
+
+pub fn date(text: Str) -> Field { :date(Date.parse(text) else panic("not a date")) }
+
+// The values that are most likely to be encoded wrongly, in ascending order.
+pub fn awkward_fields(kind: Kind) -> List<Field> {
+  match kind {
+    :int => [Int.min_value(), -257, -256, -255, -1, 0, 1, 255, 256, Int.max_value()].map(
+      number => Field.int(number)
+    )
+    :float => [
+      -F64.infinity(),
+      -2.5,
+      -5e-324,
+      -0.0,
+      0.0,
+      5e-324,
+      1.0,
+      F64.infinity(),
+      F64.nan(),
+    ].map(number => Field.float(number))
+    :bool => [:bool(false), :bool(true)]
+    :date =>
+      ["0000-01-01", "0255-12-31", "0256-01-01", "2024-02-29", "2024-03-01", "9999-12-31"].map(date)
+    :text => [
+      "",
+      "\0",
+      "\0\0",
+      "\0a",
+      "a",
+      "a\0",
+      "a\0b",
+      "a\u{1}",
+      "ab",
+      "b",
+      "é",
+      "\u{10ffff}",
+    ].map(text => Field.text(text))
+    :bytes => [
+      :bytes([]),
+      :bytes([0]),
+      :bytes([0, 0]),
+      :bytes([0, 255]),
+      :bytes([0, 255, 0]),
+      :bytes([1]),
+      :bytes([255]),
+      :bytes([255, 0]),
+      :bytes([255, 255]),
+    ]
+  }
+}
+
+// Draws a field for each part. There are few values to choose from, so keys often tie.
+pub fn random_key(edit rng: Rng, parts: [Part]) -> List<Field> {
+  parts.map(part => rng.choice(awkward_fields(part.kind)) else panic("every kind has fields"))
+}
