@@ -99,3 +99,72 @@ fn write_escaped(edit out: List<u8>, bytes: [u8]) {
 fn invert(edit bytes: [u8]) {
   for edit byte in bytes { byte = ~byte }
 }
+
+// Returns the key that `encode` turned into these bytes, or none if there's no such key.
+pub fn decode(parts: [Part], bytes: [u8]) -> List<Field>? {
+  var key = List<Field>(), rest = bytes
+  for part in parts {
+    (field, size) = try read_field(part, rest)
+    key.push(field)
+    rest = rest[size..]
+  }
+
+  if rest.is_empty() { key } else { none }
+}
+
+// Returns the field that the input starts with, and how many bytes it took.
+fn read_field(part: Part, input: [u8]) -> (Field, Size)? {
+  is_inverted = part.order is :descending
+  match part.kind {
+    :int => (:int(Int.wrap(try read_u64(input, is_inverted) ^ sign_bit)), 8)
+    :float => {
+      bits = try read_u64(input, is_inverted)
+      number = F64.from_ordered_bits(bits)
+      if number.ordered_bits() != bits { return none }  // Only one NaN is ever written.
+      (:float(number), 8)
+    }
+    :bool => {
+      byte = restored(try input.first(), is_inverted)
+      if byte > 1 { return none }
+      (:bool(byte == 1), 1)
+    }
+    :date => {
+      stored = try input.be32(0)
+      packed = Int(if is_inverted { ~stored } else { stored })
+      (:date(try Date.of(packed / 65_536, packed / 256 % 256, packed % 256)), 4)
+    }
+    :text => {
+      (bytes, size) = try read_escaped(input, is_inverted)
+      (:text(try bytes.into_text()), size)
+    }
+    :bytes => {
+      (bytes, size) = try read_escaped(input, is_inverted)
+      (:bytes(bytes), size)
+    }
+  }
+}
+
+fn read_u64(input: [u8], is_inverted: Bool) -> u64? {
+  stored = try input.be64(0)
+  if is_inverted { ~stored } else { stored }
+}
+
+fn read_escaped(input: [u8], is_inverted: Bool) -> (List<u8>, Size)? {
+  var bytes = List<u8>(), at = 0
+  loop {
+    byte = restored(try input.get(at), is_inverted)
+    at += 1
+    if byte == 0 {
+      mark = restored(try input.get(at), is_inverted)
+      at += 1
+      if mark == end_mark { return (bytes, at) }
+      if mark != zero_mark { return none }
+    }
+
+    bytes.push(byte)
+  }
+}
+
+fn restored(byte: u8, is_inverted: Bool) -> u8 {
+  if is_inverted { ~byte } else { byte }
+}

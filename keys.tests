@@ -66,3 +66,41 @@ test "fields that don't match the parts are refused" {
 
 expect "{Mismatch.wrong_count(2, 3)}" == "a key has 2 parts, but was given 3"
 expect "{Mismatch.wrong_kind(1, :int, :text)}" == "part 1 of a key is int, but was given text"
+
+fn expect_round_trip(parts: [Part], key: [Field]) {
+  decoded = decode(parts, encode(parts, key)) else panic("the key didn't decode")
+  expect model.is_same_key(decoded, key)
+}
+
+test "any key decodes to what was encoded" (described: List<(Field, Order)>) {
+  parts = described.map(((field, order)) => Part { kind: field.kind(), order })
+  expect_round_trip(parts, described.map(((field, _)) => field))
+}
+
+test "awkward fields decode, whatever comes next to them" {
+  first = Part { kind: each(Kind.all), order: each(Order.all) }
+  second = Part { kind: each(Kind.all), order: each(Order.all) }
+  for a in model.awkward_fields(first.kind) {
+    for b in model.awkward_fields(second.kind) { expect_round_trip([first, second], [a, b]) }
+  }
+}
+
+test "bytes that no key has don't decode" {
+  text = [Part { kind: :text }]
+  expect decode(text, []) is none
+  expect decode(text, ['a', 0]) is none
+  expect decode(text, ['a', 0, 1, 0, 0]) is none
+  expect decode(text, ['a', 0, 0, 'b']) is none
+  expect decode(text, [0xc3, 0, 0]) is none
+  expect decode([Part { kind: :bool }], [2]) is none
+  expect decode([Part { kind: :date }], [0x07, 0xeb, 2, 29]) is none
+  expect decode([Part { kind: :int }], [0x80, 0, 0]) is none
+  expect decode([Part { kind: :float }], [0xff, 0xff, 0xff, 0xff, 0xff, 0xff, 0xff, 0xff]) is none
+}
+
+test "damaged bytes only decode to a key that has them" (parts: List<Part>, seed: Int, byte: u8) {
+  var rng = random.new(seed)
+  var bytes = encode(parts, model.random_key(edit rng, parts))
+  if not bytes.is_empty() { bytes[rng.below(bytes.size)] = byte }
+  if decode(parts, bytes) is some(key) { expect encode(parts, key) == bytes }
+}

@@ -17,6 +17,11 @@ pub fn compare(parts: [Part], a: [Field], b: [Field]) -> Int {
   0
 }
 
+// Unlike `==`, this tells -0.0 from 0.0, and takes a NaN to be itself.
+pub fn is_same_key(a: [Field], b: [Field]) -> Bool {
+  a.size == b.size and compare(a.map(field => Part { kind: field.kind() }), a, b) == 0
+}
+
 fn compare_fields(a: Field, b: Field) -> Int {
   match (a, b) {
     (:int(x), :int(y)) => compare_values(x, y)
