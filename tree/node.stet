@@ -7,8 +7,8 @@
 // caller then builds a node of another size.
 import ./link { Branch, Gap, Link, no_link }
 
-// The fewest children for each size. Each is well under what the size below it can hold, so that a
-// node that has just shrunk has room to spare.
+// The fewest children for each size. The ranges overlap, so that a node that has just shrunk has
+// room to spare.
 pub const fewest_of_4 = 2
 pub const fewest_of_16 = 4
 pub const fewest_of_48 = 13
