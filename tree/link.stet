@@ -16,6 +16,8 @@ pub fn Link.new(target: Target, index: Size) -> Link {
 
 pub fn Link.target(self) -> Target { Target.all[Int(@bits % (1 << target_bits))] }
 
+pub fn Link.is_node(self) -> Bool { @target() is not (:nothing | :leaf) }
+
 pub fn Link.index(self) -> Int { Int(@bits >> target_bits) }
 
 // One child of a node, and the byte that leads to it.

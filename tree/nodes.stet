@@ -1,5 +1,5 @@
 // All of a tree's nodes. This is where a node changes size as it gains and loses children.
-import ./link { Branch, Gap, Link }
+import ./link { Branch, Gap, Link, no_link }
 import ./node { Node16, Node256, Node4, Node48 }
 import ./pool { Pool }
 
@@ -43,6 +43,15 @@ pub fn Nodes.child(self, node: Link, byte: u8) -> Link {
     :node256 => @node256.at(node.index()).child(byte)
     :nothing | :leaf => not_a_node()
   }
+}
+
+// Returns the child that a key leads to, or no_link if there's none or the key is too short.
+pub fn Nodes.follow(self, node: Link, key: [u8]) -> Link {
+  if key.get(@depth(node)) is some(byte) { @child(node, byte) } else { no_link }
+}
+
+pub fn Nodes.any_child(self, node: Link) -> Link {
+  (@branch_after(node, 0) else panic("a node is never empty")).child
 }
 
 // Returns the branch with the lowest byte after the gap.

@@ -1,0 +1,107 @@
+// An adaptive radix tree, from byte strings to values. No key may be the start of another, which
+// holds for the encoded keys of one map.
+//
+// A node only records the position that it branches on, and not the bytes that it skips. So a walk
+// down the tree finds the one leaf that could match, and that leaf's whole key settles whether it
+// does. Nothing here recurses, so a tree can be of any depth.
+import ./link { Branch, Link, no_link }
+import ./nodes { NodeCounts, Nodes }
+import ./pool { Pool }
+
+pub type Tree<V: Owned> { root: Link, nodes: Nodes, leaves: Pool<Leaf<V>?> }
+
+type Leaf<V: Owned> { key: List<u8>, value: V }
+
+// A link, and the node that holds it. The root's parent is no_link.
+data Position { parent: Link, link: Link }
+
+pub fn Tree.new() -> Tree<V> { Tree { root: no_link, nodes: Nodes(), leaves: Pool() } }
+
+pub fn Tree.size(self) -> Size { @leaves.size() }
+
+pub fn Tree.node_counts(self) -> NodeCounts { @nodes.counts() }
+
+pub fn Tree.get(self, key: [u8]) -> edit V? {
+  link = try @find(key)
+  @leaf(link).value
+}
+
+// Returns the value that the key had before, if it had one.
+pub fn Tree.put(edit self, key: [u8], take value: V) -> V? {
+  if @root == no_link {
+    @root = @add_leaf(key, value)
+    return none
+  }
+
+  nearest = @nearest_leaf(key)
+  edit other = @leaf(nearest)
+  if other.key == key { return replace(edit other.value, value) }
+
+  // The new key leaves the tree at the first byte where it differs from the nearest one.
+  depth = key.common_prefix(other.key).size
+  if depth == min(key.size, other.key.size) { panic("one key is the start of another") }
+  other_byte = other.key[depth]
+
+  branch = Branch { byte: key[depth], child: @add_leaf(key, value) }
+  Position { parent, link } = @descend(key, depth)
+  joined = if link.is_node() and @nodes.depth(link) == depth {
+    @nodes.add(link, branch)
+  } else {
+    sibling = Branch { byte: other_byte, child: link }
+    @nodes.build(
+      depth,
+      if branch.byte < sibling.byte { [branch, sibling] } else { [sibling, branch] },
+    )
+  }
+
+  if joined != link { @relink(parent, key, joined) }
+  none
+}
+
+fn Tree.leaf(self, link: Link) -> edit Leaf<V> {
+  @leaves.at(link.index()) else panic("a link leads to a leaf that was removed")
+}
+
+fn Tree.add_leaf(edit self, key: [u8], take value: V) -> Link {
+  Link(:leaf, @leaves.add(Leaf { key: copy key, value }))
+}
+
+// Returns the leaf that has this key.
+fn Tree.find(self, key: [u8]) -> Link? {
+  var link = @root
+  while link.is_node() { link = @nodes.follow(link, key) }
+  if link != no_link and @leaf(link).key == key { link } else { none }
+}
+
+// Returns a leaf whose key starts with as much of this one as any does.
+fn Tree.nearest_leaf(self, key: [u8]) -> Link {
+  require @root != no_link
+
+  var link = @root
+  while link.is_node() {
+    child = @nodes.follow(link, key)
+    link = if child != no_link { child } else { @nodes.any_child(link) }
+  }
+
+  link
+}
+
+// Follows a key past every node that branches before `depth`. Some key in the tree has to start
+// with the same `depth` bytes.
+fn Tree.descend(self, key: [u8], depth: Int) -> Position {
+  var parent = no_link, link = @root
+  while link.is_node() and @nodes.depth(link) < depth {
+    (parent, link) = (link, @nodes.follow(link, key))
+  }
+
+  Position { parent, link }
+}
+
+// Replaces the link that the key follows from this parent.
+fn Tree.relink(edit self, parent: Link, key: [u8], child: Link) {
+  if parent == no_link {
+    @root = child
+  } else {
+    @nodes.replace(parent, Branch { byte: key[@nodes.depth(parent)], child })
+  }
+}

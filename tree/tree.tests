@@ -1,0 +1,82 @@
+import random { Rng }
+import ./link { Target }
+
+// The rule on sizes, from NOTES.md and not from the code's constants.
+table fits(target: Target, children: Int) -> Bool {
+  :node4   | 2..=4    => true
+  :node16  | 4..=16   => true
+  :node48  | 13..=48  => true
+  :node256 | 37..=256 => true
+  _        | _        => false
+}
+
+// Checks the shape of everything below a link, and returns its keys from left to right.
+fn checked_keys(tree: Tree<Int>, link: Link, edit seen: List<Target>) -> List<List<u8>> {
+  if link.target() is :leaf { return [tree.leaf(link).key] }
+
+  seen.push(link.target())
+  depth = tree.nodes.depth(link)
+  branches = tree.nodes.branches(link)
+  expect fits(link.target(), branches.size)
+
+  var keys = List<List<u8>>()
+  for branch in branches {
+    below = checked_keys(tree, branch.child, edit seen)
+    expect below.all(key => key[depth] == branch.byte)
+    keys.append(below)
+  }
+
+  expect keys.all(key => key[..depth] == keys[0][..depth])
+  keys
+}
+
+fn expect_same(tree: Tree<Int>, model: Map<List<u8>, Int>) {
+  var seen = List<Target>()
+  keys = if tree.root == no_link { [] } else { checked_keys(tree, tree.root, edit seen) }
+  expect keys == model.keys().sorted() and tree.size() == model.size
+  expect model.all((key, value) => tree.get(key) == value)
+
+  // No node is kept that the root doesn't lead to.
+  expect tree.node_counts() == NodeCounts {
+    node4: seen.count(target => target is :node4),
+    node16: seen.count(target => target is :node16),
+    node48: seen.count(target => target is :node48),
+    node256: seen.count(target => target is :node256),
+  }
+}
+
+// A key with one byte that has `spread` values, among others that have few, so that there are wide
+// nodes and skipped stretches. It ends with its only 255, so it's never the start of another.
+fn random_key(edit rng: Rng, spread: Int) -> List<u8> {
+  var key = List.filled(rng.below(2) * 30, u8(0))
+  key.push(u8(rng.below(spread)))
+  for _ in 0..rng.below(4) { key.push(u8(rng.below(2) * 254)) }
+  key + [255]
+}
+
+type Spread = Int where 1 <= it <= 255
+
+test "it holds what a Map does" (seed: Int, spread: Spread) {
+  var rng = random.new(seed), tree = Tree<Int>.new(), model = Map<List<u8>, Int>()
+  for step in 0..300 {
+    key = random_key(edit rng, spread)
+    expect tree.get(key) == model.get(key)
+    expect tree.put(key, step) == model.get(key)
+    model[key] = step
+    if step % 30 == 0 { expect_same(tree, model) }
+  }
+
+  expect_same(tree, model)
+}
+
+test "a shared stretch takes no nodes, and still has to match" {
+  var tree = Tree<Int>.new()
+  _ = tree.put("international.", 1)
+  _ = tree.put("internationally.", 2)
+  expect tree.node_counts() == NodeCounts { node4: 1 }
+  expect tree.get("interXational.") is none and tree.get("inter") is none and tree.get("") is none
+
+  _ = tree.put("interval.", 3)
+  expect tree.node_counts() == NodeCounts { node4: 2 }
+  expect tree.get("international.") == 1 and tree.get("interval.") == 3
+}
