@@ -58,6 +58,27 @@ pub fn Tree.put(edit self, key: [u8], take value: V) -> V? {
   none
 }
 
+// Returns the key's value, if it had one.
+pub fn Tree.remove(edit self, key: [u8]) -> V? {
+  var grandparent = no_link, parent = no_link, link = @root
+  while link.is_node() {
+    (grandparent, parent, link) = (parent, link, @nodes.follow(link, key))
+  }
+
+  if not @is_leaf_for(link, key) { return none }
+
+  if parent == no_link {
+    @root = no_link
+  } else {
+    // Nodes don't store what they skip, so one that's replaced by its last child leaves nothing
+    // to merge.
+    remaining = @nodes.remove(parent, key[@nodes.depth(parent)])
+    if remaining != parent { @relink(grandparent, key, remaining) }
+  }
+
+  @remove_leaf(link)
+}
+
 fn Tree.leaf(self, link: Link) -> edit Leaf<V> {
   @leaves.at(link.index()) else panic("a link leads to a leaf that was removed")
 }
@@ -66,11 +87,21 @@ fn Tree.add_leaf(edit self, key: [u8], take value: V) -> Link {
   Link(:leaf, @leaves.add(Leaf { key: copy key, value }))
 }
 
+fn Tree.remove_leaf(edit self, link: Link) -> V {
+  leaf = @leaves.at(link.index()).take() else panic("a leaf is only removed once")
+  @leaves.release(link.index())
+  leaf.value
+}
+
+fn Tree.is_leaf_for(self, link: Link, key: [u8]) -> Bool {
+  link.target() is :leaf and @leaf(link).key == key
+}
+
 // Returns the leaf that has this key.
 fn Tree.find(self, key: [u8]) -> Link? {
   var link = @root
   while link.is_node() { link = @nodes.follow(link, key) }
-  if link != no_link and @leaf(link).key == key { link } else { none }
+  if @is_leaf_for(link, key) { link } else { none }
 }
 
 // Returns a leaf whose key starts with as much of this one as any does.

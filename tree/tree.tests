@@ -61,9 +61,21 @@ test "it holds what a Map does" (seed: Int, spread: Spread) {
   for step in 0..300 {
     key = random_key(edit rng, spread)
     expect tree.get(key) == model.get(key)
-    expect tree.put(key, step) == model.get(key)
-    model[key] = step
+    if rng.below(5) == 0 {
+      expect tree.remove(key) == model.swap_remove(key)
+    } else {
+      expect tree.put(key, step) == model.get(key)
+      model[key] = step
+    }
+
     if step % 30 == 0 { expect_same(tree, model) }
+  }
+
+  var keys = model.keys()
+  rng.shuffle(edit keys)
+  for step, key in keys {
+    if step % 20 == 0 { expect_same(tree, model) }
+    expect tree.remove(key) == model.swap_remove(key)
   }
 
   expect_same(tree, model)
@@ -79,4 +91,27 @@ test "a shared stretch takes no nodes, and still has to match" {
   _ = tree.put("interval.", 3)
   expect tree.node_counts() == NodeCounts { node4: 2 }
   expect tree.get("international.") == 1 and tree.get("interval.") == 3
+}
+
+test "removing keys shrinks a node below the root, until none is left" {
+  var tree = Tree<Int>.new(), model = Map<List<u8>, Int>()
+  for key in [[u8(0), 0].list()] + List.filled_by(256, byte => [u8(1), u8(byte)].list()) {
+    _ = tree.put(key, model.size)
+    model[key] = model.size
+  }
+
+  expect tree.node_counts() == NodeCounts { node4: 1, node256: 1 }
+  for key in model.keys().reversed() {
+    expect tree.remove(key) == model.swap_remove(key)
+    expect_same(tree, model)
+  }
+
+  expect tree.root == no_link and tree.node_counts() == NodeCounts {}
+}
+
+test "a key that differs only in a skipped stretch removes nothing" {
+  var tree = Tree<Int>.new()
+  _ = tree.put("north-a", 1)
+  _ = tree.put("north-b", 2)
+  expect tree.remove("south-a") is none and tree.size() == 2
 }
