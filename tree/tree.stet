@@ -4,7 +4,9 @@
 // A node only records the position that it branches on, and not the bytes that it skips. So a walk
 // down the tree finds the one leaf that could match, and that leaf's whole key settles whether it
 // does. Nothing here recurses, so a tree can be of any depth.
-import ./link { Branch, Link, no_link }
+part walk
+
+import ./link { Branch, Gap, Link, no_link }
 import ./nodes { NodeCounts, Nodes }
 import ./pool { Pool }
 

@@ -115,3 +115,49 @@ test "a key that differs only in a skipped stretch removes nothing" {
   _ = tree.put("north-b", 2)
   expect tree.remove("south-a") is none and tree.size() == 2
 }
+
+// Part of a key, perhaps with a byte changed or added, so that it can leave the tree anywhere.
+fn random_cut(edit rng: Rng, spread: Int) -> Cut {
+  var prefix = random_key(edit rng, spread) + [0]
+  prefix.truncate(if rng.chance(0.5) { rng.below(prefix.size) } else { prefix.size - rng.below(3) })
+  if not prefix.is_empty() and rng.chance(0.3) {
+    prefix[rng.below(prefix.size)] = u8(rng.below(256))
+  }
+
+  Cut { prefix, side: if rng.chance(0.5) { :before } else { :after } }
+}
+
+fn is_past(key: [u8], cut: Cut) -> Bool {
+  start = key.first_items(cut.prefix.size)
+  if cut.side is :before { start >= cut.prefix } else { start > cut.prefix }
+}
+
+test "a walk gives the keys between its cuts, in order" (seed: Int, spread: Spread, count: u8) {
+  var rng = random.new(seed), tree = Tree<Int>.new(), model = Map<List<u8>, Int>()
+  for value in 0..Int(count) {
+    key = random_key(edit rng, spread)
+    _ = tree.put(key, value)
+    model[key] = value
+  }
+
+  keys = model.keys().sorted()
+  for _ in 0..20 {
+    start = random_cut(edit rng, spread)
+    end = if rng.chance(0.3) {
+      Cut { prefix: [], side: :after }
+    } else {
+      random_cut(edit rng, spread)
+    }
+
+    expected = keys.filter(key => is_past(key, start) and not is_past(key, end))
+    expect tree.walk(start, end).map(item => copy item.key) == expected
+    expect tree.walk(start, end).all(item => model.get(item.key) == item.value)
+  }
+}
+
+test "a walk that has ended stays ended" {
+  var tree = Tree<Int>.new()
+  for key in ["a", "b", "c"] { _ = tree.put(key, 0) }
+  var walk = tree.walk(Cut { prefix: [], side: :before }, Cut { prefix: ['a'], side: :after })
+  expect walk.next() is not none and walk.next() is none and walk.next() is none
+}
