@@ -97,3 +97,21 @@ pub fn awkward_fields(kind: Kind) -> List<Field> {
 pub fn random_key(edit rng: Rng, parts: [Part]) -> List<Field> {
   parts.map(part => rng.choice(awkward_fields(part.kind)) else panic("every kind has fields"))
 }
+
+// A map that's a sorted list, and is searched from the start.
+pub data PlainMap { parts: List<Part>, rows: List<Row> = [] }
+pub data Row { key: List<Field>, value: Int }
+
+pub fn PlainMap.get(self, key: [Field]) -> Int? {
+  @rows.first_where(row => compare(@parts, row.key, key) == 0)?.value
+}
+
+pub fn PlainMap.remove(edit self, key: [Field]) {
+  @rows.retain(row => compare(@parts, row.key, key) != 0)
+}
+
+pub fn PlainMap.put(edit self, key: [Field], value: Int) {
+  @remove(key)
+  at = @rows.count(row => compare(@parts, row.key, key) < 0)
+  @rows.insert(at, Row { key: copy key, value })
+}

@@ -8,7 +8,7 @@ pub module
 
 import ./keys
 import ./tree/nodes
-import ./tree/tree { Tree }
+import ./tree/tree { Cut, Side, Tree, Walk }
 
 pub type Part = keys.Part
 pub type Kind = keys.Kind
@@ -50,3 +50,65 @@ pub fn TupleMap.clear(edit self) { @tree = Tree() }
 
 // How many nodes of each size the tree has now.
 pub fn TupleMap.node_counts(self) -> NodeCounts { @tree.node_counts() }
+
+// One end of a range. Its fields can be a whole key, or just the leading ones, which then stand for
+// all the keys that start with them.
+pub type Bound = unbounded | including(List<Field>) | excluding(List<Field>)
+
+pub data Entry<V: Owned> { key: List<Field>, value: read V }
+
+// Gives entries in the map's order, and finds each one only when it's asked for. It borrows the
+// map, so the map can't change while the scan is in use.
+pub type Scan<V: Owned> { parts: [Part], walk: Walk<V> }
+
+pub Scan<V> is Iterator {
+  fn next(edit self) -> Entry<V>? {
+    item = try @walk.next()
+    key = keys.decode(@parts, item.key) else panic("the tree only has keys that were encoded")
+    Entry { key, value: item.value }
+  }
+}
+
+// Scans the whole map.
+pub fn TupleMap.entries(self) -> Scan<V> {
+  @scan(Cut { prefix: [], side: :before }, Cut { prefix: [], side: :after })
+}
+
+// Scans the keys whose leading fields equal these. A field is matched whole, so "east" doesn't
+// match "eastern".
+pub fn TupleMap.starting_with(self, leading: [Field]) -> Scan<V> fails Mismatch {
+  from self
+
+  prefix = keys.encode_leading(@parts, leading)
+  @scan(Cut { prefix, side: :before }, Cut { prefix, side: :after })
+}
+
+// Scans from one bound to another, in the map's order. So on a descending part, `start` has the
+// greater value. If `end` comes before `start`, there are no entries.
+pub fn TupleMap.range(self, start: Bound, end: Bound) -> Scan<V> fails Mismatch {
+  from self
+
+  first = match start {
+    :unbounded => @cut([], :before)
+    :including(fields) => @cut(fields, :before)
+    :excluding(fields) => @cut(fields, :after)
+  }
+
+  last = match end {
+    :unbounded => @cut([], :after)
+    :including(fields) => @cut(fields, :after)
+    :excluding(fields) => @cut(fields, :before)
+  }
+
+  @scan(first, last)
+}
+
+fn TupleMap.cut(self, leading: [Field], side: Side) -> Cut {
+  Cut { prefix: keys.encode_leading(@parts, leading), side }
+}
+
+fn TupleMap.scan(self, start: Cut, take end: Cut) -> Scan<V> {
+  from self
+
+  Scan { parts: @parts, walk: @tree.walk(start, end) }
+}

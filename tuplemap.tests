@@ -1,4 +1,5 @@
-import ./model { date }
+import random { Rng }
+import ./model { PlainMap, Row, date }
 
 fn sales() -> TupleMap<Int> {
   var map = TupleMap<Int>.new([
@@ -46,4 +47,115 @@ test "a map with no parts has room for one key" {
   var map = TupleMap<Text>.new([])
   expect map.put([], "a") is none and map.put([], "b") == "a" and map.size() == 1
   expect map.remove([]) == "b" and map.is_empty()
+}
+
+fn values(take scan: Scan<Int>) -> List<Int> { (take scan).map(entry => entry.value) }
+
+test "entries come by region, then newest first, then by name" {
+  map = sales()
+  expect values(map.entries()) == [1, 2, 3, 4, 5]
+  expect map.entries().first()?.key == [:text("east"), date("2027-01-07"), :text("di")]
+}
+
+test "a scan by leading parts matches whole fields" {
+  map = sales()
+  expect values(map.starting_with([:text("east")])) == [1, 2, 3]
+  expect values(map.starting_with([:text("east"), date("2027-01-05")])) == [2, 3]
+  expect values(map.starting_with([:text("west"), date("2027-01-05"), :text("cy")])) == [5]
+  expect values(map.starting_with([:text("eas")])) == []
+  expect values(map.starting_with([])) == [1, 2, 3, 4, 5]
+}
+
+test "a range's bounds are in the map's order" {
+  map = sales()
+  newer: List<Field> = [:text("east"), date("2027-01-07")]
+  older: List<Field> = [:text("east"), date("2027-01-05")]
+  expect values(map.range(:including(newer), :including(older))) == [1, 2, 3]
+  expect values(map.range(:including(newer), :excluding(older))) == [1]
+  expect values(map.range(:excluding(newer), :unbounded)) == [2, 3, 4, 5]
+  expect values(map.range(:unbounded, :excluding([:text("west")]))) == [1, 2, 3, 4]
+  expect values(map.range(:including(older), :including(newer))) == []
+}
+
+test "a scan whose fields don't match the parts is refused" {
+  map = sales()
+  expect map.starting_with([:int(1)]) fails :wrong_kind(0, :text, :int)
+  expect map.range(:including([:int(1)]), :unbounded) fails :wrong_kind(0, :text, :int)
+  expect map.range(:unbounded, :excluding(List.filled(4, Field.text("a")))) fails :wrong_count(3, 4)
+}
+
+fn expect_rows(take scan: Scan<Int>, rows: [Row]) {
+  entries = (take scan).list()
+  expect entries.size == rows.size
+  for i, entry in entries {
+    expect model.is_same_key(entry.key, rows[i].key) and entry.value == rows[i].value
+  }
+}
+
+fn random_leading(edit rng: Rng, parts: [Part]) -> List<Field> {
+  count = rng.below(parts.size + 1)
+  model.random_key(edit rng, parts[..count])
+}
+
+fn random_bound(edit rng: Rng, parts: [Part]) -> Bound {
+  match rng.below(5) {
+    0 => :unbounded
+    1 | 2 => :including(random_leading(edit rng, parts))
+    else => :excluding(random_leading(edit rng, parts))
+  }
+}
+
+fn is_between(parts: [Part], key: [Field], start: Bound, end: Bound) -> Bool {
+  has_started = match start {
+    :unbounded => true
+    :including(fields) => model.compare(parts, key, fields) >= 0
+    :excluding(fields) => model.compare(parts, key, fields) > 0
+  }
+
+  has_started and match end {
+    :unbounded => true
+    :including(fields) => model.compare(parts, key, fields) <= 0
+    :excluding(fields) => model.compare(parts, key, fields) < 0
+  }
+}
+
+type FewParts = List<Part> where it.size <= 4
+
+test "it behaves like a list that's sorted part by part" (parts: FewParts, seed: Int) {
+  var rng = random.new(seed), map = TupleMap<Int>.new(parts), plain = PlainMap { parts }
+  for step in 0..120 {
+    key = model.random_key(edit rng, parts)
+    expect map.get(key) == plain.get(key)
+
+    match rng.below(8) {
+      0 => {
+        rows = plain.rows.filter(row => model.compare(parts, row.key, key.first_items(1)) == 0)
+        for row in rows {
+          expect map.remove(row.key) == row.value
+          plain.remove(row.key)
+        }
+
+        expect map.remove(key) is none
+      }
+      1 => {
+        leading = random_leading(edit rng, parts)
+        rows = plain.rows.filter(row => model.compare(parts, row.key, leading) == 0)
+        expect_rows(map.starting_with(leading), rows)
+      }
+      2 => {
+        start = random_bound(edit rng, parts)
+        end = random_bound(edit rng, parts)
+        rows = plain.rows.filter(row => is_between(parts, row.key, start, end))
+        expect_rows(map.range(start, end), rows)
+      }
+      else => {
+        expect map.put(key, step) == plain.get(key)
+        plain.put(key, step)
+      }
+    }
+
+    expect map.size() == plain.rows.size
+  }
+
+  expect_rows(map.entries(), plain.rows)
 }
