@@ -56,6 +56,7 @@ pub fn encode_leading(parts: [Part], fields: [Field]) -> List<u8> fails Mismatch
   if fields.size > parts.size { fail :wrong_count(parts.size, fields.size) }
 
   var out = List<u8>()
+  out.reserve(64)  // Most keys then take just one allocation.
   for position, field in fields {
     expected = parts[position].kind
     if field.kind() != expected { fail :wrong_kind(position, expected, field.kind()) }
@@ -88,11 +89,14 @@ fn write_field(edit out: List<u8>, field: Field) {
 }
 
 fn write_escaped(edit out: List<u8>, bytes: [u8]) {
-  for byte in bytes {
-    out.push(byte)
-    if byte == 0 { out.push(zero_mark) }
+  var rest = bytes
+  while rest.find(0) is some(zero) {
+    out.extend(rest[..zero + 1])
+    out.push(zero_mark)
+    rest = rest[zero + 1..]
   }
 
+  out.extend(rest)
   out.extend([0, end_mark])
 }
 
@@ -103,6 +107,7 @@ fn invert(edit bytes: [u8]) {
 // Returns the key that `encode` turned into these bytes, or none if there's no such key.
 pub fn decode(parts: [Part], bytes: [u8]) -> List<Field>? {
   var key = List<Field>(), rest = bytes
+  key.reserve_exact(parts.size)
   for part in parts {
     (field, size) = try read_field(part, rest)
     key.push(field)
@@ -152,16 +157,17 @@ fn read_u64(input: [u8], is_inverted: Bool) -> u64? {
 fn read_escaped(input: [u8], is_inverted: Bool) -> (List<u8>, Size)? {
   var bytes = List<u8>(), at = 0
   loop {
-    byte = restored(try input.get(at), is_inverted)
-    at += 1
-    if byte == 0 {
-      mark = restored(try input.get(at), is_inverted)
-      at += 1
-      if mark == end_mark { return (bytes, at) }
-      if mark != zero_mark { return none }
+    zero = at + try input[at..].find(restored(0, is_inverted))
+    mark = restored(try input.get(zero + 1), is_inverted)
+    if mark == end_mark {
+      bytes.extend(input[at..zero])
+      if is_inverted { invert(edit bytes) }
+      return (bytes, zero + 2)
     }
 
-    bytes.push(byte)
+    if mark != zero_mark { return none }
+    bytes.extend(input[at..zero + 1])
+    at = zero + 2
   }
 }
 

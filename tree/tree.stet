@@ -9,10 +9,11 @@ part walk
 import ./link { Branch, Gap, Link, no_link }
 import ./nodes { NodeCounts, Nodes }
 import ./pool { Pool }
+import ./stored_key { StoredKey }
 
 pub type Tree<V: Owned> { root: Link, nodes: Nodes, leaves: Pool<Leaf<V>?> }
 
-type Leaf<V: Owned> { key: List<u8>, value: V }
+type Leaf<V: Owned> { key: StoredKey, value: V }
 
 // A link, and the node that holds it. The root's parent is no_link.
 data Position { parent: Link, link: Link }
@@ -37,12 +38,13 @@ pub fn Tree.put(edit self, key: [u8], take value: V) -> V? {
 
   nearest = @nearest_leaf(key)
   edit other = @leaf(nearest)
-  if other.key == key { return replace(edit other.value, value) }
+  other_key = other.key.bytes()
+  if other_key == key { return replace(edit other.value, value) }
 
   // The new key leaves the tree at the first byte where it differs from the nearest one.
-  depth = key.common_prefix(other.key).size
-  if depth == min(key.size, other.key.size) { panic("one key is the start of another") }
-  other_byte = other.key[depth]
+  depth = key.common_prefix(other_key).size
+  if depth == min(key.size, other_key.size) { panic("one key is the start of another") }
+  other_byte = other_key[depth]
 
   branch = Branch { byte: key[depth], child: @add_leaf(key, value) }
   Position { parent, link } = @descend(key, depth)
@@ -86,7 +88,7 @@ fn Tree.leaf(self, link: Link) -> edit Leaf<V> {
 }
 
 fn Tree.add_leaf(edit self, key: [u8], take value: V) -> Link {
-  Link(:leaf, @leaves.add(Leaf { key: copy key, value }))
+  Link(:leaf, @leaves.add(Leaf { key: StoredKey(key), value }))
 }
 
 fn Tree.remove_leaf(edit self, link: Link) -> V {
@@ -96,7 +98,7 @@ fn Tree.remove_leaf(edit self, link: Link) -> V {
 }
 
 fn Tree.is_leaf_for(self, link: Link, key: [u8]) -> Bool {
-  link.target() is :leaf and @leaf(link).key == key
+  link.target() is :leaf and @leaf(link).key.bytes() == key
 }
 
 // Returns the leaf that has this key.

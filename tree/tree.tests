@@ -12,7 +12,7 @@ table fits(target: Target, children: Int) -> Bool {
 
 // Checks the shape of everything below a link, and returns its keys from left to right.
 fn checked_keys(tree: Tree<Int>, link: Link, edit seen: List<Target>) -> List<List<u8>> {
-  if link.target() is :leaf { return [tree.leaf(link).key] }
+  if link.target() is :leaf { return [copy tree.leaf(link).key.bytes()] }
 
   seen.push(link.target())
   depth = tree.nodes.depth(link)
@@ -46,9 +46,10 @@ fn expect_same(tree: Tree<Int>, model: Map<List<u8>, Int>) {
 }
 
 // A key with one byte that has `spread` values, among others that have few, so that there are wide
-// nodes and skipped stretches. It ends with its only 255, so it's never the start of another.
+// nodes, skipped stretches and keys on both sides of the longest short one. It ends with its only
+// 255, so it's never the start of another.
 fn random_key(edit rng: Rng, spread: Int) -> List<u8> {
-  var key = List.filled(rng.below(2) * 30, u8(0))
+  var key = List.filled(rng.below(2) * 43, u8(0))
   key.push(u8(rng.below(spread)))
   for _ in 0..rng.below(4) { key.push(u8(rng.below(2) * 254)) }
   key + [255]

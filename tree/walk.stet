@@ -25,7 +25,7 @@ pub fn Tree.walk(self, start: Cut, take end: Cut) -> Walk<V> {
   var path = List<Step>()
   if @root == no_link { return Walk { tree: self, pending: no_link, path, end } }
 
-  nearest = @leaf(@nearest_leaf(start.prefix)).key
+  nearest = @leaf(@nearest_leaf(start.prefix)).key.bytes()
   shared = start.prefix.common_prefix(nearest).size
 
   // Follow the prefix for as long as some key does.
@@ -44,12 +44,12 @@ pub Walk<V> is Iterator {
   fn next(edit self) -> Item<V>? {
     link = try @next_leaf()
     leaf = @tree.leaf(link)
-    if @end.is_before(leaf.key) {
+    if @end.is_before(leaf.key.bytes()) {
       @path.clear()
       return none
     }
 
-    Item { key: leaf.key, value: leaf.value }
+    Item { key: leaf.key.bytes(), value: leaf.value }
   }
 }
 
