@@ -49,6 +49,8 @@ pub fn SortedNode.branch_after(self, gap: Gap) -> Branch? {
   if at < @count { Branch { byte: @bytes[at], child: @children[at] } } else { none }
 }
 
+pub fn SortedNode.unordered_children(self) -> [Link] { @children[..@count] }
+
 pub fn SortedNode.replace(edit self, branch: Branch) {
   at = @find(branch.byte) else panic("the byte has no child to replace")
   @children[at] = branch.child
@@ -84,7 +86,13 @@ pub fn SortedNode.remove(edit self, byte: u8) -> Bool {
   true
 }
 
-fn SortedNode.find(self, byte: u8) -> Int? { @bytes[..@count].find(byte) }
+// This compares all the bytes at once, since a loop's exit would be hard to predict.
+fn SortedNode.find(self, byte: u8) -> Int? {
+  var matches: u32 = 0
+  for i in 0..most { matches |= u32(@bytes[i] == byte) << i }
+  at = matches.trailing_zeros()
+  if at < @count { at } else { none }
+}
 
 fn SortedNode.count_before(self, gap: Gap) -> Int { @bytes[..@count].count(byte => byte < gap) }
 
@@ -118,6 +126,8 @@ pub fn Node48.branch_after(self, gap: Gap) -> Branch? {
   byte = u8(gap + try @slots[gap..].find_where(slot => slot != 0))
   Branch { byte, child: @child(byte) }
 }
+
+pub fn Node48.unordered_children(self) -> [Link] { @children[..@count] }
 
 pub fn Node48.replace(edit self, branch: Branch) {
   require @slots[branch.byte] != 0
@@ -167,6 +177,8 @@ pub fn Node256.branch_after(self, gap: Gap) -> Branch? {
   byte = u8(gap + try @children[gap..].find_where(child => child != no_link))
   Branch { byte, child: @children[byte] }
 }
+
+pub fn Node256.unordered_children(self) -> [Link] { @children[..] }
 
 pub fn Node256.replace(edit self, branch: Branch) {
   require @children[branch.byte] != no_link, branch.child != no_link

@@ -24,7 +24,7 @@ pub fn Nodes.counts(self) -> NodeCounts {
   }
 }
 
-pub fn Nodes.depth(self, node: Link) -> Size {
+pub inline fn Nodes.depth(self, node: Link) -> Size {
   match node.target() {
     :node4 => @node4.at(node.index()).depth
     :node16 => @node16.at(node.index()).depth
@@ -35,7 +35,7 @@ pub fn Nodes.depth(self, node: Link) -> Size {
 }
 
 // Returns no_link if the byte has no child.
-pub fn Nodes.child(self, node: Link, byte: u8) -> Link {
+pub inline fn Nodes.child(self, node: Link, byte: u8) -> Link {
   match node.target() {
     :node4 => @node4.at(node.index()).child(byte)
     :node16 => @node16.at(node.index()).child(byte)
@@ -46,7 +46,7 @@ pub fn Nodes.child(self, node: Link, byte: u8) -> Link {
 }
 
 // Returns the child that a key leads to, or no_link if there's none or the key is too short.
-pub fn Nodes.follow(self, node: Link, key: [u8]) -> Link {
+pub inline fn Nodes.follow(self, node: Link, key: [u8]) -> Link {
   if key.get(@depth(node)) is some(byte) { @child(node, byte) } else { no_link }
 }
 
@@ -74,6 +74,27 @@ pub fn Nodes.branches(self, node: Link) -> List<Branch> {
   }
 
   branches
+}
+
+// Returns a node's children in no particular order, perhaps with no_link among them.
+pub fn Nodes.unordered_children(self, node: Link) -> [Link] {
+  match node.target() {
+    :node4 => @node4.at(node.index()).unordered_children()
+    :node16 => @node16.at(node.index()).unordered_children()
+    :node48 => @node48.at(node.index()).unordered_children()
+    :node256 => @node256.at(node.index()).unordered_children()
+    :nothing | :leaf => not_a_node()
+  }
+}
+
+pub fn Nodes.prefetch(self, link: Link) {
+  match link.target() {
+    :node4 => @node4.prefetch(link.index())
+    :node16 => @node16.prefetch(link.index())
+    :node48 => @node48.prefetch(link.index())
+    :node256 => @node256.prefetch(link.index())
+    :nothing | :leaf => {}
+  }
 }
 
 // Returns a link to the smallest node that holds these branches, which are in ascending order. One

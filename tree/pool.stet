@@ -9,6 +9,8 @@ pub fn Pool.size(self) -> Int { @items.size - @vacant.size }
 
 pub fn Pool.at(self, index: Int) -> edit T { @items[index] }
 
+pub fn Pool.prefetch(self, index: Int) { @items.prefetch(index) }
+
 // Stores an item, and returns its index.
 pub fn Pool.add(edit self, take item: T) -> Size {
   if @vacant.pop() is some(index) {

@@ -56,7 +56,10 @@ pub Walk<V> is Iterator {
 fn Walk.next_leaf(edit self) -> Link? {
   var link = replace(edit @pending, no_link)
   while link.target() is not :leaf {
-    if link.is_node() { @path.push(Step { node: link, gap: 0 }) }
+    if link.is_node() {
+      @path.push(Step { node: link, gap: 0 })
+      @tree.prefetch_children(link)
+    }
 
     edit step = try @path.last()
     if @tree.nodes.branch_after(step.node, step.gap) is some(branch) {
@@ -69,4 +72,12 @@ fn Walk.next_leaf(edit self) -> Link? {
   }
 
   link
+}
+
+// Asks for all of a node's children from memory at once, so that a walk doesn't wait for each in
+// turn.
+fn Tree.prefetch_children(self, node: Link) {
+  for child in @nodes.unordered_children(node) {
+    if child.target() is :leaf { @leaves.prefetch(child.index()) } else { @nodes.prefetch(child) }
+  }
 }
