@@ -6,6 +6,8 @@
 
 pub module
 
+part keys_format
+
 import time { Date }
 
 pub type Kind = int | float | bool | date | text | bytes
@@ -46,6 +48,9 @@ pub fn Field.kind(self) -> Kind {
 
 // Returns the bytes of a whole key.
 pub fn encode(parts: [Part], key: [Field]) -> List<u8> fails Mismatch {
+  claim succeeds == is_key(parts, key)
+  claim if succeeds { result == key_bytes(parts, key) }
+
   if key.size < parts.size { fail :wrong_count(parts.size, key.size) }
   encode_leading(parts, key)
 }
@@ -53,11 +58,19 @@ pub fn encode(parts: [Part], key: [Field]) -> List<u8> fails Mismatch {
 // Returns the bytes of a key's first few fields. A whole key's bytes start with these exactly when
 // the key starts with those fields.
 pub fn encode_leading(parts: [Part], fields: [Field]) -> List<u8> fails Mismatch {
+  claim succeeds == is_leading(parts, fields)
+  claim if succeeds { result == key_bytes(parts, fields) }
+
   if fields.size > parts.size { fail :wrong_count(parts.size, fields.size) }
 
   var out = List<u8>()
   out.reserve(64)  // Most keys then take just one allocation.
   for position, field in fields {
+    invariant is_leading(parts, fields[..position])
+    invariant out == key_bytes(parts, fields[..position])
+
+    proof key_bytes_push(parts, fields[..position], field)
+    prove identical(fields[..position + 1], fields[..position] + [field])
     expected = parts[position].kind
     if field.kind() != expected { fail :wrong_kind(position, expected, field.kind()) }
 
@@ -78,6 +91,8 @@ const end_mark: u8 = 0x00
 const zero_mark: u8 = 0xff
 
 fn write_field(edit out: List<u8>, field: Field) {
+  claim out == old out + field_bytes(field)
+
   match field {
     :int(number) => out.put_be64(u64.wrap(number) ^ sign_bit)
     :float(number) => out.put_be64(number.ordered_bits())
@@ -89,18 +104,26 @@ fn write_field(edit out: List<u8>, field: Field) {
 }
 
 fn write_escaped(edit out: List<u8>, bytes: [u8]) {
+  claim out == old out + escaped(bytes)
+
   var rest = bytes
   while rest.find(0) is some(zero) {
+    invariant out + escaped(rest) == old out + escaped(bytes)
+
+    proof escaped_run(rest, zero)
     out.extend(rest[..zero + 1])
     out.push(zero_mark)
     rest = rest[zero + 1..]
   }
 
+  proof escaped_run(rest, rest.size)
   out.extend(rest)
   out.extend([0, end_mark])
 }
 
 fn invert(edit bytes: [u8]) {
+  claim bytes == inverted(old bytes)
+
   for edit byte in bytes { byte = ~byte }
 }
 

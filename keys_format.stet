@@ -1,0 +1,65 @@
+// The format in its plainest form, which the code in keys.stet is proved to write. Nothing here is
+// compiled.
+part of keys
+
+// Whether these can be the first fields of a key.
+pub spec fn is_leading(parts: [Part], fields: [Field]) -> Bool {
+  fields.size <= parts.size and every i in 0..fields.size { fields[i].kind() == parts[i].kind }
+}
+
+pub spec fn is_key(parts: [Part], fields: [Field]) -> Bool {
+  fields.size == parts.size and is_leading(parts, fields)
+}
+
+spec fn key_bytes(parts: [Part], fields: [Field]) -> [u8] {
+  if parts.size == 0 or fields.size == 0 { return [] }
+  part_bytes(parts[0], fields[0]) + key_bytes(parts[1..], fields[1..])
+}
+
+spec fn part_bytes(part: Part, field: Field) -> [u8] {
+  if part.order is :descending { inverted(field_bytes(field)) } else { field_bytes(field) }
+}
+
+spec fn field_bytes(field: Field) -> [u8] {
+  opaque
+
+  match field {
+    :int(number) => big_endian_bytes(number + 0x8000_0000_0000_0000, 8)
+    :float(number) => big_endian_bytes(Int(number.ordered_bits()), 8)
+    :bool(flag) => [if flag { 1 } else { 0 }]
+    :date(date) => big_endian_bytes((date.year * 256 + date.month) * 256 + date.day, 4)
+    :text(text) => escaped(text.bytes)
+    :bytes(bytes) => escaped(bytes)
+  }
+}
+
+spec fn escaped(bytes: [u8]) -> [u8] {
+  claim result.size >= 2
+
+  if bytes.size == 0 { return [0, end_mark] }
+  if bytes[0] == 0 {
+    [0, zero_mark] + escaped(bytes[1..])
+  } else {
+    [bytes[0]] + escaped(bytes[1..])
+  }
+}
+
+spec fn inverted(bytes: [u8]) -> [u8] { bytes.map(byte => 255 - byte) }
+
+// A run of bytes that aren't zero is written as it is.
+proof fn escaped_run(bytes: [u8], size: Int) {
+  require 0 <= size <= bytes.size, every i in 0..size { bytes[i] != 0 }
+
+  claim escaped(bytes) == bytes[..size] + escaped(bytes[size..])
+
+  if size > 0 { escaped_run(bytes[1..], size - 1) }
+}
+
+proof fn key_bytes_push(parts: [Part], fields: [Field], field: Field) {
+  require fields.size < parts.size
+
+  claim key_bytes(parts, fields + [field])
+    == key_bytes(parts, fields) + part_bytes(parts[fields.size], field)
+
+  if fields.size > 0 { key_bytes_push(parts[1..], fields[1..], field) }
+}
