@@ -6,7 +6,7 @@
 
 pub module
 
-part keys_format
+part keys_format, keys_order
 
 import time { Date }
 

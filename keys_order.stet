@@ -1,0 +1,171 @@
+// The proof that keys' bytes sort as the keys do. Nothing here is compiled.
+part of keys
+
+// Part-by-part comparison: the first part in which the keys differ decides, in that part's order.
+// If one has just the leading fields of the other, neither comes first.
+pub spec fn comes_before(parts: [Part], a: [Field], b: [Field]) -> Bool {
+  if parts.size == 0 or a.size == 0 or b.size == 0 { return false }
+  if identical(a[0], b[0]) { return comes_before(parts[1..], a[1..], b[1..]) }
+  if parts[0].order is :descending { is_less(b[0], a[0]) } else { is_less(a[0], b[0]) }
+}
+
+pub spec fn is_less(a: Field, b: Field) -> Bool {
+  match (a, b) {
+    (:int(x), :int(y)) => x < y
+    (:float(x), :float(y)) => is_less_float(x, y)
+    (:bool(x), :bool(y)) => not x and y
+    (:date(x), :date(y)) => x < y
+    (:text(x), :text(y)) => x < y
+    (:bytes(x), :bytes(y)) => x.less(y)
+    else => false
+  }
+}
+
+// `<`, but with -0.0 before 0.0, and NaN after everything else.
+pub spec fn is_less_float(x: F64, y: F64) -> Bool {
+  x < y or (identical(x, -0.0) and identical(y, 0.0)) or (y.is_nan() and not x.is_nan())
+}
+
+pub proof fn bytes_sort_as_keys_do(parts: [Part], a: [Field], b: [Field]) {
+  require is_key(parts, a), is_key(parts, b)
+
+  claim encode(parts, a).less(encode(parts, b)) == comes_before(parts, a, b)
+
+  keys_compare(parts, a, b)
+  keys_compare(parts, b, a)
+  lower_decides(key_bytes(parts, a), key_bytes(parts, b))
+  lower_decides(key_bytes(parts, b), key_bytes(parts, a))
+}
+
+// Two different keys never have the same bytes, and nor is one the start of the other, which the
+// tree relies on.
+pub proof fn different_keys_stay_apart(parts: [Part], a: [Field], b: [Field]) {
+  require is_key(parts, a), is_key(parts, b), not identical(a, b)
+
+  claim not encode(parts, a).starts_with(encode(parts, b))
+
+  leading_fields_bound_keys(parts, a, b)
+}
+
+// A scan's bound, which may be only some leading fields, takes in the keys that it should.
+pub proof fn leading_fields_bound_keys(parts: [Part], key: [Field], leading: [Field]) {
+  require is_key(parts, key), is_leading(parts, leading)
+
+  claim encode(parts, key).starts_with(encode_leading(parts, leading))
+    == identical(key[..leading.size], leading)
+
+  claim encode(parts, key).less(encode_leading(parts, leading)) == comes_before(parts, key, leading)
+
+  keys_compare(parts, key, leading)
+  lower_decides(key_bytes(parts, key), key_bytes(parts, leading))
+  lower_decides(key_bytes(parts, leading), key_bytes(parts, key))
+}
+
+// Whether `a` has the lower byte where the two first differ. Unlike `less`, it's false if one is
+// the start of the other, so it still holds whatever is added after them.
+spec fn is_lower(a: [u8], b: [u8]) -> Bool {
+  if a.size == 0 or b.size == 0 { return false }
+  if a[0] == b[0] { is_lower(a[1..], b[1..]) } else { a[0] < b[0] }
+}
+
+proof fn keys_compare(parts: [Part], a: [Field], b: [Field]) {
+  require is_leading(parts, a), is_leading(parts, b), b.size <= a.size
+
+  claim if identical(a[..b.size], b) {
+    key_bytes(parts, a).starts_with(key_bytes(parts, b)) and not comes_before(parts, a, b)
+  } else if comes_before(parts, a, b) {
+    is_lower(key_bytes(parts, a), key_bytes(parts, b))
+  } else {
+    is_lower(key_bytes(parts, b), key_bytes(parts, a))
+  }
+
+  if b.size == 0 { return }
+
+  first_a = part_bytes(parts[0], a[0])
+  first_b = part_bytes(parts[0], b[0])
+  rest_a = key_bytes(parts[1..], a[1..])
+  rest_b = key_bytes(parts[1..], b[1..])
+  if identical(a[0], b[0]) {
+    keys_compare(parts[1..], a[1..], b[1..])
+    lower_after_same(first_a, rest_a, rest_b)
+    lower_after_same(first_a, rest_b, rest_a)
+  } else {
+    parts_compare(parts[0], a[0], b[0])
+    lower_whatever_follows(first_a, first_b, rest_a, rest_b)
+    lower_whatever_follows(first_b, first_a, rest_b, rest_a)
+  }
+}
+
+proof fn parts_compare(part: Part, a: Field, b: Field) {
+  require a.kind() == b.kind(), not identical(a, b)
+
+  claim if (if part.order is :descending { is_less(b, a) } else { is_less(a, b) }) {
+    is_lower(part_bytes(part, a), part_bytes(part, b))
+  } else {
+    is_lower(part_bytes(part, b), part_bytes(part, a))
+  }
+
+  prove is_less(a, b) or is_less(b, a)
+
+  fields_compare(a, b)
+  fields_compare(b, a)
+  inverting_reverses(field_bytes(a), field_bytes(b))
+  inverting_reverses(field_bytes(b), field_bytes(a))
+}
+
+proof fn fields_compare(a: Field, b: Field) {
+  claim if is_less(a, b) { is_lower(field_bytes(a), field_bytes(b)) }
+
+  unfold field_bytes(a)
+  unfold field_bytes(b)
+  if a is :text(x) and b is :text(y) {
+    escaping_keeps_order(x.bytes, y.bytes)
+  } else if a is :bytes(x) and b is :bytes(y) {
+    escaping_keeps_order(x, y)
+  } else if is_less(a, b) {
+    numbers_compare(field_bytes(a), field_bytes(b))
+  }
+}
+
+proof fn numbers_compare(a: [u8], b: [u8]) {
+  require a.size == b.size
+
+  claim if big_endian(a) < big_endian(b) { is_lower(a, b) }
+
+  big_endian_order(a, b)
+  lower_of_same_size(a, b)
+}
+
+proof fn escaping_keeps_order(a: [u8], b: [u8]) {
+  claim if a.less(b) { is_lower(escaped(a), escaped(b)) }
+
+  if a.size > 0 and b.size > 0 { escaping_keeps_order(a[1..], b[1..]) }
+}
+
+proof fn inverting_reverses(a: [u8], b: [u8]) {
+  claim if is_lower(a, b) { is_lower(inverted(b), inverted(a)) }
+
+  if a.size > 0 and b.size > 0 { inverting_reverses(a[1..], b[1..]) }
+}
+
+proof fn lower_of_same_size(a: [u8], b: [u8]) {
+  claim if a.size == b.size and a.less(b) { is_lower(a, b) }
+}
+
+proof fn lower_after_same(same: [u8], a: [u8], b: [u8]) {
+  claim is_lower(same + a, same + b) == is_lower(a, b)
+
+  if same.size > 0 { lower_after_same(same[1..], a, b) }
+}
+
+proof fn lower_whatever_follows(a: [u8], b: [u8], after_a: [u8], after_b: [u8]) {
+  claim if is_lower(a, b) { is_lower(a + after_a, b + after_b) }
+
+  if a.size > 0 and b.size > 0 { lower_whatever_follows(a[1..], b[1..], after_a, after_b) }
+}
+
+proof fn lower_decides(a: [u8], b: [u8]) {
+  claim if is_lower(a, b) { a.less(b) and not a.starts_with(b) and not b.starts_with(a) }
+
+  if a.size > 0 and b.size > 0 { lower_decides(a[1..], b[1..]) }
+}
