@@ -6,7 +6,7 @@
 
 pub module
 
-part keys_format, keys_order
+part keys_format, keys_order, keys_round_trip
 
 import time { Date }
 
@@ -129,9 +129,30 @@ fn invert(edit bytes: [u8]) {
 
 // Returns the key that `encode` turned into these bytes, or none if there's no such key.
 pub fn decode(parts: [Part], bytes: [u8]) -> List<Field>? {
+  claim never panics
+  claim every original: List<Field> {
+    if is_key(parts, original) and bytes == key_bytes(parts, original) {
+      result is some(decoded) and identical(decoded, original)
+    }
+  }
+
   var key = List<Field>(), rest = bytes
   key.reserve_exact(parts.size)
-  for part in parts {
+  for position, part in parts {
+    invariant key.size == position
+    invariant every original: List<Field> {
+      if is_key(parts, original) and bytes == key_bytes(parts, original) {
+        identical(key, original[..position])
+          and rest == key_bytes(parts[position..], original[position..])
+      }
+    }
+
+    prove every original: List<Field> {
+      if is_key(parts, original) and bytes == key_bytes(parts, original) {
+        rest.starts_with(part_bytes(part, original[position]))
+      }
+    }
+
     (field, size) = try read_field(part, rest)
     key.push(field)
     rest = rest[size..]
@@ -142,6 +163,17 @@ pub fn decode(parts: [Part], bytes: [u8]) -> List<Field>? {
 
 // Returns the field that the input starts with, and how many bytes it took.
 fn read_field(part: Part, input: [u8]) -> (Field, Size)? {
+  claim if result is some((_, size)) { size <= input.size }
+  claim every original: Field {
+    if original.kind() == part.kind and input.starts_with(part_bytes(part, original)) {
+      result is some((field, size))
+        and identical(field, original)
+        and size == part_bytes(part, original).size
+    }
+  } by {
+    field_reads_back(part, original, input)
+  }
+
   is_inverted = part.order is :descending
   match part.kind {
     :int => (:int(Int.wrap(try read_u64(input, is_inverted) ^ sign_bit)), 8)
@@ -157,8 +189,7 @@ fn read_field(part: Part, input: [u8]) -> (Field, Size)? {
       (:bool(byte == 1), 1)
     }
     :date => {
-      stored = try input.be32(0)
-      packed = Int(if is_inverted { ~stored } else { stored })
+      packed = Int(try read_u32(input, is_inverted))
       (:date(try Date.of(packed / 65_536, packed / 256 % 256, packed % 256)), 4)
     }
     :text => {
@@ -173,13 +204,47 @@ fn read_field(part: Part, input: [u8]) -> (Field, Size)? {
 }
 
 fn read_u64(input: [u8], is_inverted: Bool) -> u64? {
+  claim (result is not none) == (input.size >= 8)
+  claim if result is some(number) { number == big_endian(upright(input, is_inverted)[..8]) }
+
+  proof if input.size >= 8 {
+    loads_64(input, 0)
+    inverted_number(input[..8])
+  }
+
   stored = try input.be64(0)
   if is_inverted { ~stored } else { stored }
 }
 
+fn read_u32(input: [u8], is_inverted: Bool) -> u32? {
+  claim (result is not none) == (input.size >= 4)
+  claim if result is some(number) { number == big_endian(upright(input, is_inverted)[..4]) }
+
+  proof if input.size >= 4 {
+    loads_32(input, 0)
+    inverted_number(input[..4])
+  }
+
+  stored = try input.be32(0)
+  if is_inverted { ~stored } else { stored }
+}
+
 fn read_escaped(input: [u8], is_inverted: Bool) -> (List<u8>, Size)? {
+  spec plain = upright(input, is_inverted)
+
+  claim if result is some((found, size)) {
+    size <= input.size and size == escaped_size(plain) and unescaped(plain) == some(found)
+  } else {
+    unescaped(plain) is none
+  }
+
   var bytes = List<u8>(), at = 0
   loop {
+    invariant bytes.size <= at <= input.size
+    invariant escaped_size(plain) == at + escaped_size(plain[at..])
+    invariant unescaped(plain) == joined(upright(bytes, is_inverted), unescaped(plain[at..]))
+
+    proof unescaped_run(plain[at..], input[at..].find_or_end(restored(0, is_inverted)))
     zero = at + try input[at..].find(restored(0, is_inverted))
     mark = restored(try input.get(zero + 1), is_inverted)
     if mark == end_mark {
