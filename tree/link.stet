@@ -21,7 +21,7 @@ pub fn Link.is_node(self) -> Bool { @target() is not (:nothing | :leaf) }
 pub fn Link.index(self) -> Int { Int(@bits >> target_bits) }
 
 // One child of a node, and the byte that leads to it.
-pub data Branch { byte: u8, child: Link }
+pub data Branch { byte: u8, child: Link } where child != no_link
 
 // A place between bytes, from before byte 0 to after byte 255.
 pub type Gap = Int where 0 <= it <= 256

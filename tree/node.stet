@@ -14,6 +14,10 @@ pub const fewest_of_16 = 4
 pub const fewest_of_48 = 13
 pub const fewest_of_256 = 37
 
+fn is_ascending(branches: [Branch]) -> Bool {
+  every at in 1..branches.size { branches[at - 1].byte < branches[at].byte }
+}
+
 pub type Node4 = SortedNode<fewest_of_4, 4>
 pub type Node16 = SortedNode<fewest_of_16, 16>
 
@@ -24,10 +28,12 @@ pub type SortedNode<fewest, most> {
   bytes: [u8; most],
   children: [Link; most],
 }
+  claim fewest <= @count <= most
+  claim every at in 0..Int(@count) { @children[at] != no_link }
+  claim every at in 1..Int(@count) { @bytes[at - 1] < @bytes[at] }
 
-// The branches have to be in ascending order, here and for the other sizes.
 pub fn SortedNode.of(depth: Size, branches: [Branch]) -> SortedNode<fewest, most> {
-  require fewest <= branches.size <= most
+  require fewest <= branches.size <= most, is_ascending(branches)
 
   var bytes = [u8(0); most], children = [no_link; most]
   for at, branch in branches {
@@ -58,9 +64,12 @@ pub fn SortedNode.replace(edit self, branch: Branch) {
 
 // Adds a branch whose byte has no child yet, unless the node is full.
 pub fn SortedNode.add(edit self, branch: Branch) -> Bool {
+  claim result == (old @count < most)
+
   if @count == most { return false }
 
   at = @count_before(branch.byte)
+  if at < @count and @bytes[at] == branch.byte { panic("the byte already has a child") }
   for i in reverse at..Int(@count) {
     @bytes[i + 1] = @bytes[i]
     @children[i + 1] = @children[i]
@@ -74,6 +83,8 @@ pub fn SortedNode.add(edit self, branch: Branch) -> Bool {
 
 // Removes a byte's child, unless that would leave too few.
 pub fn SortedNode.remove(edit self, byte: u8) -> Bool {
+  claim result == (old @count > fewest)
+
   if @count == fewest { return false }
 
   at = @find(byte) else panic("the byte has no child to remove")
@@ -104,12 +115,24 @@ pub type Node48 {
   slots: [u8; 256],
   children: [Link; 48],
 }
+  claim fewest_of_48 <= @count <= 48
+  claim @count == @slots[..].count(slot => slot != 0)
+  claim every slot in @slots { slot <= @count }
+  claim every a in 0..256 {
+    every b in 0..a { @slots[a] == 0 or @slots[a] != @slots[b] }
+  }
+  claim every at in 0..Int(@count) { @children[at] != no_link }
 
 pub fn Node48.of(depth: Size, branches: [Branch]) -> Node48 {
-  require fewest_of_48 <= branches.size <= 48
+  require fewest_of_48 <= branches.size <= 48, is_ascending(branches)
 
   var slots = [u8(0); 256], children = [no_link; 48]
   for at, branch in branches {
+    invariant at == slots[..].count(slot => slot != 0)
+    invariant every byte in 0..256 { slots[byte] <= at }
+    invariant every byte in 0..256 { slots[byte] == 0 or branches[slots[byte] - 1].byte == byte }
+    invariant every byte in 0..256 { slots[byte] == 0 or byte <= branches[at - 1].byte }
+
     slots[branch.byte] = u8(at + 1)
     children[at] = branch.child
   }
@@ -138,6 +161,8 @@ pub fn Node48.replace(edit self, branch: Branch) {
 pub fn Node48.add(edit self, branch: Branch) -> Bool {
   require @slots[branch.byte] == 0
 
+  claim result == (old @count < 48)
+
   if @count == 48 { return false }
   @children[@count] = branch.child
   @count += 1
@@ -147,6 +172,8 @@ pub fn Node48.add(edit self, branch: Branch) -> Bool {
 
 pub fn Node48.remove(edit self, byte: u8) -> Bool {
   require @slots[byte] != 0
+
+  claim result == (old @count > fewest_of_48)
 
   if @count == fewest_of_48 { return false }
 
@@ -162,12 +189,22 @@ pub fn Node48.remove(edit self, byte: u8) -> Bool {
 
 // Every byte has a place, which holds no_link if it has no child.
 pub type Node256 { pub readonly depth: Size, pub readonly count: u16, children: [Link; 256] }
+  claim fewest_of_256 <= @count <= 256
+  claim @count == @children[..].count(child => child != no_link)
 
 pub fn Node256.of(depth: Size, branches: [Branch]) -> Node256 {
-  require fewest_of_256 <= branches.size <= 256
+  require fewest_of_256 <= branches.size <= 256, is_ascending(branches)
 
   var children = [no_link; 256]
-  for branch in branches { children[branch.byte] = branch.child }
+  for at, branch in branches {
+    invariant at == children[..].count(child => child != no_link)
+    invariant every byte in 0..256 {
+      children[byte] == no_link or (at > 0 and byte <= branches[at - 1].byte)
+    }
+
+    children[branch.byte] = branch.child
+  }
+
   Node256 { depth, count: u16(branches.size), children }
 }
 
@@ -181,14 +218,14 @@ pub fn Node256.branch_after(self, gap: Gap) -> Branch? {
 pub fn Node256.unordered_children(self) -> [Link] { @children[..] }
 
 pub fn Node256.replace(edit self, branch: Branch) {
-  require @children[branch.byte] != no_link, branch.child != no_link
+  require @children[branch.byte] != no_link
 
   @children[branch.byte] = branch.child
 }
 
 // There's always room, so this always returns true.
 pub fn Node256.add(edit self, branch: Branch) -> Bool {
-  require @children[branch.byte] == no_link, branch.child != no_link
+  require @children[branch.byte] == no_link
 
   @children[branch.byte] = branch.child
   @count += 1
@@ -197,6 +234,8 @@ pub fn Node256.add(edit self, branch: Branch) -> Bool {
 
 pub fn Node256.remove(edit self, byte: u8) -> Bool {
   require @children[byte] != no_link
+
+  claim result == (old @count > fewest_of_256)
 
   if @count == fewest_of_256 { return false }
   @children[byte] = no_link
