@@ -37,11 +37,17 @@ pub fn TupleMap.has(self, key: [Field]) -> Bool fails Mismatch { @get(key) is no
 
 // Stores a value under a key, and returns the value that it replaces, if any.
 pub fn TupleMap.put(edit self, key: [Field], take value: V) -> ignorable V? fails Mismatch {
+  claim succeeds == keys.is_key(@parts, key)
+  claim if fails { identical(self, old self) }
+
   @tree.put(keys.encode(@parts, key), value)
 }
 
 // Removes a key, and returns its value, if it had one. The memory is kept for later keys.
 pub fn TupleMap.remove(edit self, key: [Field]) -> ignorable V? fails Mismatch {
+  claim succeeds == keys.is_key(@parts, key)
+  claim if fails { identical(self, old self) }
+
   @tree.remove(keys.encode(@parts, key))
 }
 
