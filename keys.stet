@@ -66,11 +66,7 @@ pub fn encode_leading(parts: [Part], fields: [Field]) -> List<u8> fails Mismatch
   var out = List<u8>()
   out.reserve(64)  // Most keys then take just one allocation.
   for position, field in fields {
-    invariant is_leading(parts, fields[..position])
-    invariant out == key_bytes(parts, fields[..position])
-
     proof key_bytes_push(parts, fields[..position], field)
-    prove identical(fields[..position + 1], fields[..position] + [field])
     expected = parts[position].kind
     if field.kind() != expected { fail :wrong_kind(position, expected, field.kind()) }
 
@@ -108,6 +104,7 @@ fn write_escaped(edit out: List<u8>, bytes: [u8]) {
 
   var rest = bytes
   while rest.find(0) is some(zero) {
+    // What's written and what's left always make up the whole.
     invariant out + escaped(rest) == old out + escaped(bytes)
 
     proof escaped_run(rest, zero)
@@ -139,17 +136,10 @@ pub fn decode(parts: [Part], bytes: [u8]) -> List<Field>? {
   var key = List<Field>(), rest = bytes
   key.reserve_exact(parts.size)
   for position, part in parts {
-    invariant key.size == position
     invariant every original: List<Field> {
       if is_key(parts, original) and bytes == key_bytes(parts, original) {
         identical(key, original[..position])
           and rest == key_bytes(parts[position..], original[position..])
-      }
-    }
-
-    prove every original: List<Field> {
-      if is_key(parts, original) and bytes == key_bytes(parts, original) {
-        rest.starts_with(part_bytes(part, original[position]))
       }
     }
 
@@ -207,11 +197,6 @@ fn read_u64(input: [u8], is_inverted: Bool) -> u64? {
   claim (result is not none) == (input.size >= 8)
   claim if result is some(number) { number == big_endian(upright(input, is_inverted)[..8]) }
 
-  proof if input.size >= 8 {
-    loads_64(input, 0)
-    inverted_number(input[..8])
-  }
-
   stored = try input.be64(0)
   if is_inverted { ~stored } else { stored }
 }
@@ -219,11 +204,6 @@ fn read_u64(input: [u8], is_inverted: Bool) -> u64? {
 fn read_u32(input: [u8], is_inverted: Bool) -> u32? {
   claim (result is not none) == (input.size >= 4)
   claim if result is some(number) { number == big_endian(upright(input, is_inverted)[..4]) }
-
-  proof if input.size >= 4 {
-    loads_32(input, 0)
-    inverted_number(input[..4])
-  }
 
   stored = try input.be32(0)
   if is_inverted { ~stored } else { stored }

@@ -21,8 +21,6 @@ spec fn part_bytes(part: Part, field: Field) -> [u8] {
 }
 
 spec fn field_bytes(field: Field) -> [u8] {
-  opaque
-
   match field {
     :int(number) => big_endian_bytes(number + 0x8000_0000_0000_0000, 8)
     :float(number) => big_endian_bytes(Int(number.ordered_bits()), 8)

@@ -31,10 +31,7 @@ pub proof fn bytes_sort_as_keys_do(parts: [Part], a: [Field], b: [Field]) {
 
   claim encode(parts, a).less(encode(parts, b)) == comes_before(parts, a, b)
 
-  keys_compare(parts, a, b)
-  keys_compare(parts, b, a)
-  lower_decides(key_bytes(parts, a), key_bytes(parts, b))
-  lower_decides(key_bytes(parts, b), key_bytes(parts, a))
+  leading_fields_bound_keys(parts, a, b)
 }
 
 // Two different keys never have the same bytes, and nor is one the start of the other, which the
@@ -105,19 +102,19 @@ proof fn parts_compare(part: Part, a: Field, b: Field) {
     is_lower(part_bytes(part, b), part_bytes(part, a))
   }
 
-  prove is_less(a, b) or is_less(b, a)
-
-  fields_compare(a, b)
-  fields_compare(b, a)
-  inverting_reverses(field_bytes(a), field_bytes(b))
-  inverting_reverses(field_bytes(b), field_bytes(a))
+  // One of the two is less, and its bytes are lower until they're inverted.
+  if is_less(a, b) {
+    fields_compare(a, b)
+    inverting_reverses(field_bytes(a), field_bytes(b))
+  } else {
+    fields_compare(b, a)
+    inverting_reverses(field_bytes(b), field_bytes(a))
+  }
 }
 
 proof fn fields_compare(a: Field, b: Field) {
   claim if is_less(a, b) { is_lower(field_bytes(a), field_bytes(b)) }
 
-  unfold field_bytes(a)
-  unfold field_bytes(b)
   if a is :text(x) and b is :text(y) {
     escaping_keeps_order(x.bytes, y.bytes)
   } else if a is :bytes(x) and b is :bytes(y) {

@@ -54,12 +54,6 @@ proof fn unescaping_undoes_escaping(bytes: [u8], input: [u8]) {
   }
 }
 
-proof fn inverted_number(bytes: [u8]) {
-  claim big_endian(inverted(bytes)) == pow256(bytes.size) - 1 - big_endian(bytes)
-
-  if bytes.size > 0 { inverted_number(bytes[..bytes.size - 1]) }
-}
-
 // What a reader finds in an input that starts with a field.
 proof fn field_reads_back(part: Part, field: Field, input: [u8]) {
   spec plain = upright(input, part.order is :descending)
@@ -78,7 +72,6 @@ proof fn field_reads_back(part: Part, field: Field, input: [u8]) {
     }
   }
 
-  unfold field_bytes(field)
   if field is :text(text) { unescaping_undoes_escaping(text.bytes, plain) }
   if field is :bytes(bytes) { unescaping_undoes_escaping(bytes, plain) }
 }

@@ -128,10 +128,8 @@ pub fn Node48.of(depth: Size, branches: [Branch]) -> Node48 {
 
   var slots = [u8(0); 256], children = [no_link; 48]
   for at, branch in branches {
-    invariant at == slots[..].count(slot => slot != 0)
     invariant every byte in 0..256 { slots[byte] <= at }
     invariant every byte in 0..256 { slots[byte] == 0 or branches[slots[byte] - 1].byte == byte }
-    invariant every byte in 0..256 { slots[byte] == 0 or byte <= branches[at - 1].byte }
 
     slots[branch.byte] = u8(at + 1)
     children[at] = branch.child
@@ -197,7 +195,6 @@ pub fn Node256.of(depth: Size, branches: [Branch]) -> Node256 {
 
   var children = [no_link; 256]
   for at, branch in branches {
-    invariant at == children[..].count(child => child != no_link)
     invariant every byte in 0..256 {
       children[byte] == no_link or (at > 0 and byte <= branches[at - 1].byte)
     }
