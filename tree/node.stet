@@ -64,12 +64,13 @@ pub fn SortedNode.replace(edit self, branch: Branch) {
 
 // Adds a branch whose byte has no child yet, unless the node is full.
 pub fn SortedNode.add(edit self, branch: Branch) -> Bool {
+  require not @bytes[..@count].has(branch.byte)
+
   claim result == (old @count < most)
 
   if @count == most { return false }
 
   at = @count_before(branch.byte)
-  if at < @count and @bytes[at] == branch.byte { panic("the byte already has a child") }
   for i in reverse at..Int(@count) {
     @bytes[i + 1] = @bytes[i]
     @children[i + 1] = @children[i]
