@@ -1,2 +1,87 @@
 # tuplemap
-An ordered map for Stet whose keys have several parts. SPEC.md says what it has to do.
+An ordered map for Stet whose keys have several parts, such as a region, a descending date and a name. You describe the parts, and each key becomes bytes that sort the same way. Those go into an adaptive radix tree, which branches on one byte at a time, skips shared stretches, and picks among four sizes of node.
+
+Add it to your project with `stet add DIR acme/tuplemap`, where DIR is this folder and `acme` is a scope of your choice.
+
+```stet
+import acme/tuplemap { Part, TupleMap }
+
+fn main() {
+  // By team, and then by score with the highest first.
+  var players = TupleMap<Text>.new([Part { kind: :text }, Part { kind: :int, order: :descending }])
+  players.put([:text("red"), :int(-5)], "Ann")
+  players.put([:text("red"), :int(30)], "Bo")
+  players.put([:text("blue"), :int(12)], "Cy")
+
+  Console.print(players.get([:text("blue"), :int(12)]) else "nobody")  // Cy
+
+  for entry in players.starting_with([:text("red")]) {
+    [_, :int(score)] = entry.key else panic("keys match the parts")
+    Console.print("{entry.value} {score}")  // Bo 30, and then Ann -5
+  }
+}
+```
+
+demo/main.stet is a longer example, with dates, a range and a node that shrinks. Build it with `stet build demo/main.stet -o tmp/demo`, and run `tmp/demo`.
+
+## Keys
+A key is a list with one field for each part. Any part can be `:descending`.
+
+| Kind | Field | Ascending order |
+|-|-|-|
+| `:int` | `:int(Int)` | Lowest first |
+| `:float` | `:float(F64)` | Lowest first. -0.0 is a key of its own, just before 0.0, and NaN is last |
+| `:bool` | `:bool(Bool)` | false, then true |
+| `:date` | `:date(time.Date)` | Earliest first |
+| `:text` | `:text(Text)` | By its UTF-8 bytes, as `<` does, so "Z" is before "a" |
+| `:bytes` | `:bytes(List<u8>)` | Byte by byte |
+
+A call fails with a `Mismatch` if it's given the wrong number of fields, or one of the wrong kind. To use the sortable bytes without the map, import the package's `keys` module, which has `encode`, `encode_leading` and `decode`.
+
+## Calls
+| Call | What it does |
+|-|-|
+| `put(key, value)` | Stores a value, and returns the one that it replaces, if any |
+| `get(key)`, `has(key)` | Finds a value, which you can change in place |
+| `remove(key)` | Takes a value out and returns it. The memory is kept for later keys |
+| `clear()` | Removes every key, and frees the memory |
+| `size()`, `is_empty()` | Counts the keys |
+| `entries()` | Scans the whole map |
+| `starting_with(leading)` | Scans the keys with these leading fields. A field is matched whole |
+| `range(start, end)` | Scans between two bounds |
+| `node_counts()` | Says how many nodes there are of each size |
+
+A scan is an iterator that gives each decoded `key` and its `value`, in the map's order. The map can't change while one is in use, so to remove what a scan finds, collect its keys first.
+
+A bound is `:including(fields)`, `:excluding(fields)` or `:unbounded`. If it has only some leading fields, it stands for all the keys that start with them. Bounds are in the map's order too, so **on a descending part, `start` has the greater value.** If they're the other way round, the range is empty.
+
+## Nodes
+| Size | Grows when it would have | Shrinks when it's down to |
+|-|-|-|
+| 4 | 5 children | 1 child, which takes its place |
+| 16 | 17 | 3 |
+| 48 | 49 | 12 |
+| 256 | | 36 |
+
+## Speed
+bench/main.stet times keys of a region, a date and a name, in random order. With a million of them, on one noisy machine, each key took about this long:
+
+| | put | get | remove | scan |
+|-|-|-|-|-|
+| TupleMap | 900 ns | 600 ns | 550 ns | 150 ns |
+| The standard SortedMap | 2,400 ns | 1,900 ns | 2,100 ns | 7 ns |
+
+A scan is slower than a SortedMap's, mostly because it decodes each key into a new list.
+
+## What's proved
+For every list of parts, and every key that matches it:
+- Keys' bytes sort exactly as the keys do part by part, including negative numbers, descending parts and zero bytes in text.
+- A key's bytes decode to that same key. Two different keys never have the same bytes, and decoding never panics, whatever bytes it's given.
+- A key's bytes start with those of some leading fields exactly when the key starts with those fields, and otherwise sort on the correct side of them.
+
+And of the map:
+- No node ever has fewer children than the threshold for its size, so none is empty. This relies on checks at run time that a node is built with a number of children that suits it, and isn't given a byte twice.
+- `put` and `remove` fail exactly when the key doesn't match the parts, and then leave the map as it was. That's proved for maps of Int.
+
+## What's only tested
+That the tree stores and finds the right bytes is only tested. That covers what lookups and scans return, the order in which a scan visits the bytes, and that a node changes size at the numbers above, keeps its children and leaves no node behind. The tests compare the map with a plain sorted list, and check the tree's shape as keys come and go. test/large.stet runs a million keys, a tree that's 5,000 nodes deep, and keys with 10 MB of zero bytes. That `decode` refuses bytes that no key has is only tested too.

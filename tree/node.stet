@@ -14,6 +14,9 @@ pub const fewest_of_16 = 4
 pub const fewest_of_48 = 13
 pub const fewest_of_256 = 37
 
+// Whatever the thresholds are, no node may be empty, or have just one child.
+claim [fewest_of_4, fewest_of_16, fewest_of_48, fewest_of_256].all(fewest => fewest >= 2)
+
 fn is_ascending(branches: [Branch]) -> Bool {
   every at in 1..branches.size { branches[at - 1].byte < branches[at].byte }
 }
