@@ -31,6 +31,17 @@ test "a value can be found, changed in place, replaced and removed" {
   expect map.put(key, 1) is none and map.get(key) == 1
 }
 
+test "a map has the keys that were put, and is empty only without any" {
+  var map = TupleMap<Int>.new([Part { kind: :int }])
+  expect map.is_empty() and not map.has([:int(1)])
+
+  map.put([:int(1)], 0)
+  expect not map.is_empty() and map.has([:int(1)]) and not map.has([:int(2)])
+
+  map.remove([:int(1)])
+  expect map.is_empty() and not map.has([:int(1)])
+}
+
 test "a key that doesn't match the parts is refused, and changes nothing" {
   var map = sales()
   before = copy map
@@ -39,6 +50,8 @@ test "a key that doesn't match the parts is refused, and changes nothing" {
   expect map.put(short, 0) fails :wrong_count(3, 2)
   expect map.put(swapped, 0) fails :wrong_kind(1, :date, :text)
   expect map.remove(short) fails :wrong_count(3, 2)
+  expect map.remove(swapped) fails :wrong_kind(1, :date, :text)
+  expect map.get(short) fails :wrong_count(3, 2)
   expect map.has(swapped) fails :wrong_kind(1, :date, :text)
   expect map == before
 }
@@ -125,9 +138,9 @@ test "it behaves like a list that's sorted part by part" (parts: FewParts, seed:
   var rng = random.new(seed), map = TupleMap<Int>.new(parts), plain = PlainMap { parts }
   for step in 0..120 {
     key = model.random_key(edit rng, parts)
-    expect map.get(key) == plain.get(key)
+    expect map.get(key) == plain.get(key) and map.has(key) == (plain.get(key) is not none)
 
-    match rng.below(8) {
+    match rng.below(9) {
       0 => {
         rows = plain.rows.filter(row => model.compare(parts, row.key, key.first_items(1)) == 0)
         for row in rows {
@@ -148,13 +161,17 @@ test "it behaves like a list that's sorted part by part" (parts: FewParts, seed:
         rows = plain.rows.filter(row => is_between(parts, row.key, start, end))
         expect_rows(map.range(start, end), rows)
       }
+      3 => if edit map.get(key) is some(value) {
+        value = -step
+        plain.put(key, -step)
+      }
       else => {
         expect map.put(key, step) == plain.get(key)
         plain.put(key, step)
       }
     }
 
-    expect map.size() == plain.rows.size
+    expect map.size() == plain.rows.size and map.is_empty() == plain.rows.is_empty()
   }
 
   expect_rows(map.entries(), plain.rows)
