@@ -5,12 +5,15 @@ pub type Target = nothing | leaf | node4 | node16 | node48 | node256
 
 // A target, and an index among the tree's targets of that kind, packed into one word.
 pub type Link { bits: u64 }
+  claim @bits % (1 << target_bits) < Target.all.size
 
 const target_bits = 3
 
 pub const no_link = Link { bits: 0 }
 
 pub fn Link.new(target: Target, index: Size) -> Link {
+  claim result.target() == target and result.index() == index
+
   Link { bits: (u64(index) << target_bits) | u64(Int(target)) }
 }
 
@@ -19,6 +22,10 @@ pub fn Link.target(self) -> Target { Target.all[Int(@bits % (1 << target_bits))]
 pub fn Link.is_node(self) -> Bool { @target() is not (:nothing | :leaf) }
 
 pub fn Link.index(self) -> Int { Int(@bits >> target_bits) }
+
+pub proof fn target_and_index_decide(a: Link, b: Link) {
+  claim (a == b) == (a.target() == b.target() and a.index() == b.index())
+}
 
 // One child of a node, and the byte that leads to it.
 pub data Branch { byte: u8, child: Link } where child != no_link
