@@ -16,6 +16,10 @@ fn sales() -> TupleMap<Int> {
   map
 }
 
+fn rows_of(map: TupleMap<Int>) -> List<Row> {
+  map.entries().map(entry => Row { key: entry.key, value: entry.value })
+}
+
 test "a value can be found, changed in place, replaced and removed" {
   var map = sales()
   key: List<Field> = [:text("east"), date("2027-01-05"), :text("bo")]
@@ -44,7 +48,6 @@ test "a map has the keys that were put, and is empty only without any" {
 
 test "a key that doesn't match the parts is refused, and changes nothing" {
   var map = sales()
-  before = copy map
   short: List<Field> = [:text("east"), date("2027-01-05")]
   swapped: List<Field> = [:text("east"), :text("bo"), date("2027-01-05")]
   expect map.put(short, 0) fails :wrong_count(3, 2)
@@ -53,7 +56,10 @@ test "a key that doesn't match the parts is refused, and changes nothing" {
   expect map.remove(swapped) fails :wrong_kind(1, :date, :text)
   expect map.get(short) fails :wrong_count(3, 2)
   expect map.has(swapped) fails :wrong_kind(1, :date, :text)
-  expect map == before
+
+  before = sales()
+  expect rows_of(map) == rows_of(before) and map.node_counts() == before.node_counts()
+  expect map.size() == before.size()
 }
 
 test "a map with no parts has room for one key" {

@@ -2,6 +2,15 @@
 // a link for each of the 256 bytes. Nothing here is compiled.
 import ./link { Branch, Link, no_link }
 
+// All that can be seen of a node.
+pub spec data View { depth: Int, children: [Link] }
+
+pub spec fn View.with_child(self, byte: u8, child: Link) -> View {
+  require @children.size == 256
+
+  View { depth: @depth, children: @children.with_item_at(byte, child) }
+}
+
 pub spec fn child_count(children: [Link]) -> Int { children.count(child => child != no_link) }
 
 // Whether these are all the branches of a node with these children, in ascending order.
@@ -31,6 +40,13 @@ pub spec fn is_first_after(found: Branch?, children: [Link], gap: Int) -> Bool {
     } else {
       every byte in gap..256 { children[byte] == no_link }
     }
+}
+
+pub spec fn is_only_child(child: Link, children: [Link]) -> Bool {
+  child != no_link and any byte in 0..children.size {
+    children[byte] == child
+      and every other in 0..children.size { other == byte or children[other] == no_link }
+  }
 }
 
 pub proof fn one_branch_for_each_child(branches: [Branch], children: [Link]) {

@@ -1,5 +1,9 @@
 // All of a tree's nodes. This is where a node changes size as it gains and loses children.
-import ./link { Branch, Gap, Link, no_link }
+import ./children {
+  View, are_branches_of, child_count, is_ascending, is_first_after, is_only_child,
+  one_branch_for_each_child, branches_decide_children,
+}
+import ./link { Branch, Gap, Link, Target, no_link }
 import ./node { Node16, Node256, Node4, Node48 }
 import ./pool { Pool }
 
@@ -13,9 +17,85 @@ pub type Nodes {
 // How many nodes there are of each size.
 pub data NodeCounts { node4: Int = 0, node16: Int = 0, node48: Int = 0, node256: Int = 0 }
 
-pub fn Nodes.new() -> Nodes { Nodes {} }
+// The rule on sizes, from NOTES.md and not from the code's constants.
+pub spec fn fits(target: Target, count: Int) -> Bool {
+  match target {
+    :node4 => 2 <= count <= 4
+    :node16 => 4 <= count <= 16
+    :node48 => 13 <= count <= 48
+    :node256 => 37 <= count <= 256
+    :nothing | :leaf => false
+  }
+}
+
+// The node that a link leads to, if there is one.
+pub spec fn Nodes.view(self, link: Link) -> View? {
+  opaque
+
+  claim if result is some(view) { link.is_node() and view.children.size == 256 }
+
+  match link.target() {
+    :node4 =>
+      @node4.get(link.index()).map(node => View { depth: node.depth, children: node.by_byte() })
+    :node16 =>
+      @node16.get(link.index()).map(node => View { depth: node.depth, children: node.by_byte() })
+    :node48 =>
+      @node48.get(link.index()).map(node => View { depth: node.depth, children: node.by_byte() })
+    :node256 =>
+      @node256.get(link.index()).map(node => View { depth: node.depth, children: node.by_byte() })
+    :nothing | :leaf => none
+  }
+}
+
+// Whether the only change is that one node, if any, has given way to another, or to itself.
+pub spec fn is_replaced(before: Nodes, after: Nodes, gone: Link, node: Link, view: View) -> Bool {
+  after.view(node) == some(view)
+    and (node == gone or (before.view(node) is none and after.view(gone) is none))
+    and every other: Link {
+      other == gone or other == node or after.view(other) == before.view(other)
+    }
+}
+
+// Whether the only change is that this node has gone.
+pub spec fn is_released(before: Nodes, after: Nodes, gone: Link) -> Bool {
+  after.view(gone) is none
+    and every other: Link { other == gone or after.view(other) == before.view(other) }
+}
+
+pub proof fn every_node_fits_its_size(nodes: Nodes, link: Link) {
+  claim if nodes.view(link) is some(view) { fits(link.target(), child_count(view.children)) }
+
+  counts_are_children(nodes, link)
+}
+
+proof fn counts_are_children(nodes: Nodes, link: Link) {
+  claim if nodes.node4.get(link.index()) is some(node) { child_count(node.by_byte()) == node.count }
+  claim if nodes.node16.get(link.index()) is some(node) {
+    child_count(node.by_byte()) == node.count
+  }
+
+  if nodes.node4.get(link.index()) is some(node) { node.counts_its_children() }
+  if nodes.node16.get(link.index()) is some(node) { node.counts_its_children() }
+}
+
+pub fn Nodes.new() -> Nodes {
+  claim every link: Link { result.view(link) is none }
+
+  Nodes {}
+}
 
 pub fn Nodes.counts(self) -> NodeCounts {
+  claim if every link: Link { @view(link) is none } {
+    result.node4 == 0 and result.node16 == 0 and result.node48 == 0 and result.node256 == 0
+  }
+
+  prove every index: Size {
+    (@view(Link(:node4, index)) is none) == (@node4.get(index) is none)
+      and (@view(Link(:node16, index)) is none) == (@node16.get(index) is none)
+      and (@view(Link(:node48, index)) is none) == (@node48.get(index) is none)
+      and (@view(Link(:node256, index)) is none) == (@node256.get(index) is none)
+  }
+
   NodeCounts {
     node4: @node4.size(),
     node16: @node16.size(),
@@ -25,6 +105,8 @@ pub fn Nodes.counts(self) -> NodeCounts {
 }
 
 pub inline fn Nodes.depth(self, node: Link) -> Size {
+  claim if @view(node) is some(view) { result == view.depth }
+
   match node.target() {
     :node4 => @node4.at(node.index()).depth
     :node16 => @node16.at(node.index()).depth
@@ -36,6 +118,8 @@ pub inline fn Nodes.depth(self, node: Link) -> Size {
 
 // Returns no_link if the byte has no child.
 pub inline fn Nodes.child(self, node: Link, byte: u8) -> Link {
+  claim if @view(node) is some(view) { result == view.children[byte] }
+
   match node.target() {
     :node4 => @node4.at(node.index()).child(byte)
     :node16 => @node16.at(node.index()).child(byte)
@@ -47,15 +131,23 @@ pub inline fn Nodes.child(self, node: Link, byte: u8) -> Link {
 
 // Returns the child that a key leads to, or no_link if there's none or the key is too short.
 pub inline fn Nodes.follow(self, node: Link, key: [u8]) -> Link {
+  claim if @view(node) is some(view) {
+    result == if key.get(view.depth) is some(byte) { view.children[byte] } else { no_link }
+  }
+
   if key.get(@depth(node)) is some(byte) { @child(node, byte) } else { no_link }
 }
 
 pub fn Nodes.any_child(self, node: Link) -> Link {
+  claim if @view(node) is some(view) { result != no_link and view.children.has(result) }
+
   (@branch_after(node, 0) else panic("a node is never empty")).child
 }
 
 // Returns the branch with the lowest byte after the gap.
 pub fn Nodes.branch_after(self, node: Link, gap: Gap) -> Branch? {
+  claim if @view(node) is some(view) { is_first_after(result, view.children, gap) }
+
   match node.target() {
     :node4 => @node4.at(node.index()).branch_after(gap)
     :node16 => @node16.at(node.index()).branch_after(gap)
@@ -67,8 +159,19 @@ pub fn Nodes.branch_after(self, node: Link, gap: Gap) -> Branch? {
 
 // Returns a node's branches in ascending order.
 pub fn Nodes.branches(self, node: Link) -> List<Branch> {
+  claim if @view(node) is some(view) { are_branches_of(result, view.children) }
+
   var branches = List<Branch>(), gap = 0
   while @branch_after(node, gap) is some(branch) {
+    invariant 0 <= gap <= 256 and is_ascending(branches)
+    invariant every listed in branches { listed.byte < gap }
+    invariant if @view(node) is some(view) {
+      (every listed in branches { view.children[listed.byte] == listed.child })
+        and every byte in 0..gap {
+          view.children[byte] == no_link or any listed in branches { listed.byte == byte }
+        }
+    }
+
     branches.push(branch)
     gap = Int(branch.byte) + 1
   }
@@ -100,6 +203,19 @@ pub fn Nodes.prefetch(self, link: Link) {
 // Returns a link to the smallest node that holds these branches, which are in ascending order. One
 // branch needs no node, so it gives that branch's child.
 pub fn Nodes.build(edit self, depth: Size, branches: [Branch]) -> Link {
+  proved require is_ascending(branches)
+
+  claim if branches.size == 1 {
+    result == branches[0].child and self == old self
+  } else {
+    (old self).view(result) is none
+      and @view(result) is some(view)
+      and view.depth == depth
+      and are_branches_of(branches, view.children)
+  }
+
+  claim every other: Link { other == result or @view(other) == (old self).view(other) }
+
   match branches.size {
     1 => branches[0].child
     2..=4 => Link(:node4, @node4.add(Node4.of(depth, branches)))
@@ -112,6 +228,11 @@ pub fn Nodes.build(edit self, depth: Size, branches: [Branch]) -> Link {
 
 // Gives a byte that already has a child another one.
 pub fn Nodes.replace(edit self, node: Link, branch: Branch) {
+  proved require @view(node) is some(view) and view.children[branch.byte] != no_link
+
+  claim (old self).view(node) is some(view)
+    and is_replaced(old self, self, node, node, view.with_child(branch.byte, branch.child))
+
   match node.target() {
     :node4 => @node4.at(node.index()).replace(branch)
     :node16 => @node16.at(node.index()).replace(branch)
@@ -124,6 +245,16 @@ pub fn Nodes.replace(edit self, node: Link, branch: Branch) {
 // Adds a branch whose byte has no child yet. Returns the link that the node's parent should now
 // hold, which is a new one if the node had to grow.
 pub fn Nodes.add(edit self, node: Link, branch: Branch) -> Link {
+  proved require @view(node) is some(view) and view.children[branch.byte] == no_link
+
+  claim (old self).view(node) is some(view)
+    and is_replaced(old self, self, node, result, view.with_child(branch.byte, branch.child))
+  claim (old self).view(node) is some(view)
+    and (result == node) == fits(node.target(), child_count(view.children) + 1)
+
+  spec wanted = (@view(node) else never).with_child(branch.byte, branch.child)
+  proof counts_are_children(self, node)
+
   did_fit = match node.target() {
     :node4 => @node4.at(node.index()).add(branch)
     :node16 => @node16.at(node.index()).add(branch)
@@ -136,12 +267,31 @@ pub fn Nodes.add(edit self, node: Link, branch: Branch) -> Link {
 
   var branches = @branches(node)
   branches.insert(branches.partition_point(other => other.byte < branch.byte), branch)
-  @rebuild(node, branches)
+  prove are_branches_of(branches, wanted.children)
+  @rebuild(node, branches, proof_only(wanted))
 }
 
 // Removes a byte's child. Returns the link that the node's parent should now hold, which is a new
 // one if the node had to shrink, or its last child if only one is left.
 pub fn Nodes.remove(edit self, node: Link, byte: u8) -> Link {
+  proved require @view(node) is some(view) and view.children[byte] != no_link
+
+  claim (old self).view(node) is some(view)
+    and if child_count(view.children) > 2 {
+      is_replaced(old self, self, node, result, view.with_child(byte, no_link))
+    } else {
+      is_released(old self, self, node)
+        and is_only_child(result, view.with_child(byte, no_link).children)
+    }
+
+  claim (old self).view(node) is some(view)
+    and if child_count(view.children) > 2 {
+      (result == node) == fits(node.target(), child_count(view.children) - 1)
+    }
+
+  spec wanted = (@view(node) else never).with_child(byte, no_link)
+  proof counts_are_children(self, node)
+
   has_enough = match node.target() {
     :node4 => @node4.at(node.index()).remove(byte)
     :node16 => @node16.at(node.index()).remove(byte)
@@ -154,10 +304,22 @@ pub fn Nodes.remove(edit self, node: Link, byte: u8) -> Link {
 
   var branches = @branches(node)
   branches.retain(branch => branch.byte != byte)
-  @rebuild(node, branches)
+  prove are_branches_of(branches, wanted.children)
+  @rebuild(node, branches, proof_only(wanted))
 }
 
-fn Nodes.rebuild(edit self, node: Link, branches: [Branch]) -> Link {
+fn Nodes.rebuild(edit self, node: Link, branches: [Branch], wanted: ProofOnly<View>) -> Link {
+  proved require @view(node) is some(view) and view.depth == wanted.depth
+  proved require are_branches_of(branches, wanted.children)
+
+  claim if child_count(wanted.children) == 1 {
+    is_released(old self, self, node) and is_only_child(result, wanted.children)
+  } else {
+    is_replaced(old self, self, node, result, wanted)
+      and fits(result.target(), child_count(wanted.children))
+  }
+
+  proof one_branch_for_each_child(branches, wanted.children)
   depth = @depth(node)
   match node.target() {
     :node4 => @node4.release(node.index())
@@ -167,7 +329,13 @@ fn Nodes.rebuild(edit self, node: Link, branches: [Branch]) -> Link {
     :nothing | :leaf => not_a_node()
   }
 
-  @build(depth, branches)
+  rebuilt = @build(depth, branches)
+  proof every_node_fits_its_size(self, rebuilt)
+  proof if branches.size > 1 and @view(rebuilt) is some(view) {
+    branches_decide_children(branches, view.children, wanted.children)
+  }
+
+  rebuilt
 }
 
 fn not_a_node() -> never { panic("the link doesn't lead to a node") }
