@@ -1,0 +1,182 @@
+// A tree as its proofs see it, without values or sizes of node. Nothing here is compiled.
+//
+// A real node skips the bytes that its keys share, but here each link has its whole prefix. So a
+// valid shape can be described one or two links at a time, with no recursion.
+import ./children { is_only_child }
+import ./link { Link, no_link }
+import ./prefixes { agree, begins }
+
+pub spec data Shape { root: Link, spots: SpecMap<Link, Spot> }
+
+// A node's prefix is what all the keys below it start with, and it has a child for each byte. A
+// leaf's prefix is its key, and it has no children.
+pub spec data Spot { prefix: [u8], children: [Link] }
+
+pub spec fn Shape.empty() -> Shape { Shape { root: no_link, spots: SpecMap() } }
+
+pub spec fn Shape.has(self, link: Link) -> Bool { @spots.get(link) is not none }
+
+pub spec fn Shape.prefix(self, link: Link) -> [u8] {
+  if @spots.get(link) is some(spot) { spot.prefix } else { [] }
+}
+
+pub spec fn Shape.children(self, link: Link) -> [Link] {
+  if @spots.get(link) is some(spot) { spot.children } else { [] }
+}
+
+pub spec fn Shape.depth(self, link: Link) -> Int { @prefix(link).size }
+
+pub spec fn Shape.child(self, link: Link, byte: u8) -> Link {
+  @children(link).get(byte) else no_link
+}
+
+// Whether both links are in the tree, and one's prefix starts with the other's.
+pub spec fn Shape.is_under(self, link: Link, top: Link) -> Bool {
+  @has(link) and @has(top) and begins(@prefix(link), @prefix(top))
+}
+
+pub spec fn Shape.is_valid(self) -> Bool {
+  opaque
+
+  (@root == no_link or @has(@root))
+    and (every link: Link {
+      if @has(link) { @is_under(link, @root) and @has_its_form(link) }
+    })
+    and (every node: Link {
+      every byte: u8 { @has_child_in_place(node, byte) }
+    })
+    and every top: Link {
+      every link: Link { @leads_toward(top, link) }
+    }
+}
+
+spec fn Shape.has_its_form(self, link: Link) -> Bool {
+  link.target() is not :nothing and @children(link).size == if link.is_node() { 256 } else { 0 }
+}
+
+// A child's prefix starts with its parent's, and then the byte that leads to it.
+spec fn Shape.has_child_in_place(self, node: Link, byte: u8) -> Bool {
+  child = @child(node, byte)
+  child == no_link or (@is_under(child, node) and @prefix(child).get(@depth(node)) == byte)
+}
+
+// Whatever starts with a link's prefix is that link, or is under the child for its next byte. So
+// nothing is out of the root's reach, no two links have one prefix, and no key starts with another.
+spec fn Shape.leads_toward(self, top: Link, link: Link) -> Bool {
+  link == top
+    or not @is_under(link, top)
+    or (@depth(top) < @depth(link) and @is_under(link, @child(top, @prefix(link)[@depth(top)])))
+}
+
+// Whether a search for the key passes through this parent. Every search starts from no_link, which
+// stands for the root's parent.
+pub spec fn Shape.is_on_path(self, parent: Link, key: [u8]) -> Bool {
+  parent == no_link
+    or (@has(parent)
+      and parent.is_node()
+      and @depth(parent) < key.size
+      and begins(key, @prefix(parent)))
+}
+
+// How many bytes of a key have been matched on leaving this parent.
+pub spec fn Shape.matched(self, parent: Link) -> Int {
+  if parent == no_link { 0 } else { @depth(parent) + 1 }
+}
+
+// The link that the key follows from this parent.
+pub spec fn Shape.follow(self, parent: Link, key: [u8]) -> Link {
+  if parent == no_link { return @root }
+  if key.get(@depth(parent)) is some(byte) { @child(parent, byte) } else { no_link }
+}
+
+// The link that a key follows leads to all that starts as the key has so far, and to nothing else.
+pub proof fn Shape.following_misses_nothing(self, parent: Link, key: [u8]) {
+  require @is_valid(), @is_on_path(parent, key)
+
+  claim @follow(parent, key) == no_link or @has(@follow(parent, key))
+  claim every link: Link {
+    @is_under(link, @follow(parent, key))
+      == (@has(link) and agree(key, @prefix(link), @matched(parent)))
+  }
+}
+
+// Every change to a tree is one or two of the five below, and each of those keeps it valid.
+
+pub spec fn Shape.relinked(self, parent: Link, key: [u8], child: Link) -> Shape {
+  if parent == no_link { return Shape { root: child, spots: @spots } }
+  if key.get(@depth(parent)) is some(byte) and byte < @children(parent).size {
+    @with_spot(parent, @prefix(parent), @children(parent).with_item_at(byte, child))
+  } else {
+    self
+  }
+}
+
+pub spec fn Shape.with_spot(self, link: Link, prefix: [u8], children: [Link]) -> Shape {
+  Shape { root: @root, spots: @spots.with_entry(link, Spot { prefix, children }) }
+}
+
+pub spec fn Shape.without(self, link: Link) -> Shape {
+  Shape { root: @root, spots: @spots.without(link) }
+}
+
+pub spec fn Shape.with_leaf(self, parent: Link, key: [u8], leaf: Link) -> Shape {
+  @relinked(parent, key, leaf).with_spot(leaf, key, [])
+}
+
+pub proof fn Shape.adding_a_leaf(self, parent: Link, key: [u8], leaf: Link) {
+  require @is_valid(), @is_on_path(parent, key), @follow(parent, key) == no_link
+  require leaf.target() is :leaf, not @has(leaf)
+
+  claim @with_leaf(parent, key, leaf).is_valid()
+}
+
+// Takes out the link that the key follows, and puts another in its place.
+pub spec fn Shape.bypassed(self, parent: Link, key: [u8], child: Link) -> Shape {
+  @relinked(parent, key, child).without(@follow(parent, key))
+}
+
+pub proof fn Shape.removing_a_leaf(self, parent: Link, key: [u8]) {
+  require @is_valid(), @is_on_path(parent, key), @follow(parent, key).target() is :leaf
+
+  claim @bypassed(parent, key, no_link).is_valid()
+}
+
+pub proof fn Shape.removing_a_node(self, parent: Link, key: [u8], child: Link) {
+  require @is_valid(),
+    @is_on_path(parent, key),
+    is_only_child(child, @children(@follow(parent, key)))
+
+  claim @bypassed(parent, key, child).is_valid()
+}
+
+// Gives the node that the key follows another link.
+pub spec fn Shape.moved(self, parent: Link, key: [u8], node: Link) -> Shape {
+  link = @follow(parent, key)
+  @bypassed(parent, key, node).with_spot(node, @prefix(link), @children(link))
+}
+
+pub proof fn Shape.moving_a_node(self, parent: Link, key: [u8], node: Link) {
+  require @is_valid(), @is_on_path(parent, key), @follow(parent, key).is_node()
+  require node.is_node(), not @has(node)
+
+  claim @moved(parent, key, node).is_valid()
+}
+
+// Puts a node above the link that the key follows, partway along the stretch that's skipped there.
+pub spec fn Shape.split(self, parent: Link, key: [u8], node: Link, depth: Int) -> Shape {
+  require 0 <= depth < @depth(@follow(parent, key))
+
+  link = @follow(parent, key)
+  children =
+    range_list(0, 256).map(byte => if byte == @prefix(link)[depth] { link } else { no_link })
+  @relinked(parent, key, node).with_spot(node, @prefix(link)[..depth], children)
+}
+
+pub proof fn Shape.adding_a_node(self, parent: Link, key: [u8], node: Link, depth: Int) {
+  require @is_valid(),
+    @is_on_path(parent, key),
+    @matched(parent) <= depth < @depth(@follow(parent, key))
+  require node.is_node(), not @has(node)
+
+  claim @split(parent, key, node, depth).is_valid()
+}
