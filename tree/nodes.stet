@@ -105,7 +105,9 @@ pub fn Nodes.counts(self) -> NodeCounts {
 }
 
 pub inline fn Nodes.depth(self, node: Link) -> Size {
-  claim if @view(node) is some(view) { result == view.depth }
+  proved require @view(node) is not none
+
+  claim @view(node) is some(view) and result == view.depth
 
   match node.target() {
     :node4 => @node4.at(node.index()).depth
@@ -118,7 +120,9 @@ pub inline fn Nodes.depth(self, node: Link) -> Size {
 
 // Returns no_link if the byte has no child.
 pub inline fn Nodes.child(self, node: Link, byte: u8) -> Link {
-  claim if @view(node) is some(view) { result == view.children[byte] }
+  proved require @view(node) is not none
+
+  claim @view(node) is some(view) and result == view.children[byte]
 
   match node.target() {
     :node4 => @node4.at(node.index()).child(byte)
@@ -131,22 +135,27 @@ pub inline fn Nodes.child(self, node: Link, byte: u8) -> Link {
 
 // Returns the child that a key leads to, or no_link if there's none or the key is too short.
 pub inline fn Nodes.follow(self, node: Link, key: [u8]) -> Link {
-  claim if @view(node) is some(view) {
-    result == if key.get(view.depth) is some(byte) { view.children[byte] } else { no_link }
-  }
+  proved require @view(node) is not none
+
+  claim @view(node) is some(view)
+    and result == if key.get(view.depth) is some(byte) { view.children[byte] } else { no_link }
 
   if key.get(@depth(node)) is some(byte) { @child(node, byte) } else { no_link }
 }
 
 pub fn Nodes.any_child(self, node: Link) -> Link {
-  claim if @view(node) is some(view) { result != no_link and view.children.has(result) }
+  proved require @view(node) is not none
+
+  claim @view(node) is some(view) and result != no_link and view.children.has(result)
 
   (@branch_after(node, 0) else panic("a node is never empty")).child
 }
 
 // Returns the branch with the lowest byte after the gap.
 pub fn Nodes.branch_after(self, node: Link, gap: Gap) -> Branch? {
-  claim if @view(node) is some(view) { is_first_after(result, view.children, gap) }
+  proved require @view(node) is not none
+
+  claim @view(node) is some(view) and is_first_after(result, view.children, gap)
 
   match node.target() {
     :node4 => @node4.at(node.index()).branch_after(gap)
@@ -159,7 +168,9 @@ pub fn Nodes.branch_after(self, node: Link, gap: Gap) -> Branch? {
 
 // Returns a node's branches in ascending order.
 pub fn Nodes.branches(self, node: Link) -> List<Branch> {
-  claim if @view(node) is some(view) { are_branches_of(result, view.children) }
+  proved require @view(node) is not none
+
+  claim @view(node) is some(view) and are_branches_of(result, view.children)
 
   var branches = List<Branch>(), gap = 0
   while @branch_after(node, gap) is some(branch) {

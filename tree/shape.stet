@@ -2,7 +2,7 @@
 //
 // A real node skips the bytes that its keys share, but here each link has its whole prefix. So a
 // valid shape can be described one or two links at a time, with no recursion.
-import ./children { is_only_child }
+import ./children { View, is_only_child }
 import ./link { Link, no_link }
 import ./prefixes { agree, begins }
 
@@ -28,6 +28,28 @@ pub spec fn Shape.depth(self, link: Link) -> Int { @prefix(link).size }
 
 pub spec fn Shape.child(self, link: Link, byte: u8) -> Link {
   @children(link).get(byte) else no_link
+}
+
+pub spec fn Shape.view(self, link: Link) -> View? {
+  if @has(link) and link.is_node() {
+    some(View { depth: @depth(link), children: @children(link) })
+  } else {
+    none
+  }
+}
+
+pub spec fn Shape.has_leaf(self, link: Link) -> Bool { @has(link) and link.target() is :leaf }
+
+// The leaf that has this key, found by looking at every link.
+pub spec fn Shape.leaf_for(self, key: [u8]) -> Link? {
+  opaque
+
+  claim if result is some(link) { @has_leaf(link) and @prefix(link) == key }
+  claim every link: Link {
+    if @has_leaf(link) and @prefix(link) == key { result is not none }
+  }
+
+  @spots.keys().first_where(link => @has_leaf(link) and @prefix(link) == key)
 }
 
 // Whether both links are in the tree, and one's prefix starts with the other's.
@@ -97,6 +119,51 @@ pub proof fn Shape.following_misses_nothing(self, parent: Link, key: [u8]) {
   claim every link: Link {
     @is_under(link, @follow(parent, key))
       == (@has(link) and agree(key, @prefix(link), @matched(parent)))
+  }
+}
+
+// A limit on the steps down from a link, since each leads to a longer prefix.
+pub spec fn Shape.steps_left(self, link: Link) -> Int {
+  if link.is_node() { max((1 << 57) - @depth(link), 0) } else { 0 }
+}
+
+// Whether the key's leaf, if there is one, is under this link.
+pub spec fn Shape.may_lead_to(self, link: Link, key: [u8]) -> Bool {
+  (link == no_link or @has(link))
+    and if @leaf_for(key) is some(leaf) { @is_under(leaf, link) } else { true }
+}
+
+pub proof fn Shape.search_goes_on(self, node: Link, key: [u8]) {
+  require @is_valid(), node.is_node(), @may_lead_to(node, key)
+
+  claim @may_lead_to(@follow(node, key), key)
+}
+
+// Whether no link starts with more of the key than this leaf does.
+pub spec fn Shape.is_nearest(self, leaf: Link, key: [u8]) -> Bool {
+  @has_leaf(leaf) and every link: Link {
+    every size: Int {
+      if @has(link) and agree(key, @prefix(link), size) { agree(key, @prefix(leaf), size) }
+    }
+  }
+}
+
+// Whether only what's under this link can start with more of the key than it does.
+pub spec fn Shape.leads_to_nearest(self, top: Link, key: [u8]) -> Bool {
+  @has(top) and every link: Link {
+    every size: Int {
+      if @has(link) and agree(key, @prefix(link), size) {
+        agree(key, @prefix(top), size) or @is_under(link, top)
+      }
+    }
+  }
+}
+
+pub proof fn Shape.keys_have_one_leaf(self) {
+  require @is_valid()
+
+  claim every link: Link {
+    if @has_leaf(link) { @leaf_for(@prefix(link)) == some(link) }
   }
 }
 

@@ -8,6 +8,8 @@ type ShortSize = u8 where it <= short_size
 pub type StoredKey = short(ShortSize, [u8; short_size]) | long(List<u8>)
 
 pub fn StoredKey.new(key: [u8]) -> StoredKey {
+  claim result.bytes() == key
+
   if key.size > short_size { return :long(copy key) }
 
   var bytes = [u8(0); short_size]

@@ -4,21 +4,32 @@
 // A node only records the position that it branches on, and not the bytes that it skips. So a walk
 // down the tree finds the one leaf that could match, and that leaf's whole key settles whether it
 // does. Nothing here recurses, so a tree can be of any depth.
-part walk
+part walk, contents
 
 import ./link { Branch, Gap, Link, no_link }
 import ./nodes { NodeCounts, Nodes }
 import ./pool { Pool }
+import ./shape { Shape }
 import ./stored_key { StoredKey }
 
-pub type Tree<V: Owned> { root: Link, nodes: Nodes, leaves: Pool<Leaf<V>?> }
+pub type Tree<V: Owned> {
+  root: Link,
+  nodes: Nodes,
+  leaves: Pool<Leaf<V>?>,
+  shape: ProofOnly<Shape>,
+}
 
 type Leaf<V: Owned> { key: StoredKey, value: V }
 
 // A link, and the node that holds it. The root's parent is no_link.
 data Position { parent: Link, link: Link }
 
-pub fn Tree.new() -> Tree<V> { Tree { root: no_link, nodes: Nodes(), leaves: Pool() } }
+pub fn Tree.new() -> Tree<V> {
+  claim result.is_valid() and result.size() == 0
+  claim every key: List<u8> { result.value_of(key) is none }
+
+  Tree { root: no_link, nodes: Nodes(), leaves: Pool(), shape: proof_only(Shape.empty()) }
+}
 
 pub fn Tree.size(self) -> Size { @leaves.size() }
 
@@ -103,17 +114,37 @@ fn Tree.is_leaf_for(self, link: Link, key: [u8]) -> Bool {
 
 // Returns the leaf that has this key.
 fn Tree.find(self, key: [u8]) -> Link? {
+  proved require @is_valid()
+
+  claim result == @shape.leaf_for(key)
+  claim never panics
+  claim terminates
+
   var link = @root
-  while link.is_node() { link = @nodes.follow(link, key) }
+  while link.is_node() {
+    invariant @shape.may_lead_to(link, key)
+    decreases @shape.steps_left(link)
+
+    proof @shape.search_goes_on(link, key)
+    link = @nodes.follow(link, key)
+  }
+
   if @is_leaf_for(link, key) { link } else { none }
 }
 
 // Returns a leaf whose key starts with as much of this one as any does.
 fn Tree.nearest_leaf(self, key: [u8]) -> Link {
-  require @root != no_link
+  proved require @is_valid() and @root != no_link
+
+  claim @shape.is_nearest(result, key)
+  claim never panics
+  claim terminates
 
   var link = @root
   while link.is_node() {
+    invariant @shape.leads_to_nearest(link, key)
+    decreases @shape.steps_left(link)
+
     child = @nodes.follow(link, key)
     link = if child != no_link { child } else { @nodes.any_child(link) }
   }

@@ -1,0 +1,36 @@
+// What a tree holds, and how its fields agree with its shape. Nothing here is compiled.
+part of tree
+
+pub spec fn Tree.is_valid(self) -> Bool {
+  has_shape(@root, @nodes, @shape) and has_leaves(@leaves, @shape)
+}
+
+spec fn has_shape(root: Link, nodes: Nodes, shape: Shape) -> Bool {
+  shape.is_valid()
+    and root == shape.root
+    and every link: Link { nodes.view(link) == shape.view(link) }
+}
+
+spec fn has_leaves<V: Owned>(leaves: Pool<Leaf<V>?>, shape: Shape) -> Bool {
+  every link: Link {
+    if link.target() is :leaf {
+      if leaves.get(link.index()) is some(place) {
+        shape.has(link) and place is some(leaf) and leaf.key.bytes() == shape.prefix(link)
+      } else {
+        not shape.has(link)
+      }
+    }
+  }
+}
+
+// The value in the leaf that has this key, wherever that leaf is.
+pub spec fn Tree.value_of(self, key: [u8]) -> V? {
+  link = try @shape.leaf_for(key)
+  if @leaves.get(link.index()) is some(some(leaf)) { some(leaf.value) } else { none }
+}
+
+pub proof fn Tree.get_finds_the_value(self, key: [u8]) {
+  require @is_valid()
+
+  claim identical(@get(key), @value_of(key))
+}
