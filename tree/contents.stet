@@ -29,6 +29,22 @@ pub spec fn Tree.value_of(self, key: [u8]) -> V? {
   if @leaves.get(link.index()) is some(some(leaf)) { some(leaf.value) } else { none }
 }
 
+// Whether no key in the tree is the start of this one, or starts with it, unless it's the same.
+pub spec fn Tree.stays_apart(self, key: [u8]) -> Bool {
+  every link: Link {
+    if @shape.has_leaf(link) and @shape.prefix(link) != key {
+      not begins(key, @shape.prefix(link)) and not begins(@shape.prefix(link), key)
+    }
+  }
+}
+
+// Whether every key but this one has the value that it had before, or still has none.
+pub spec fn Tree.keeps_others(self, before: Tree<V>, key: [u8]) -> Bool {
+  every other: List<u8> {
+    other == key or identical(@value_of(other), before.value_of(other))
+  }
+}
+
 pub proof fn Tree.get_finds_the_value(self, key: [u8]) {
   require @is_valid()
 

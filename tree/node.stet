@@ -197,6 +197,9 @@ pub type Node48 {
   claim fewest_of_48 <= @count <= 48
   claim @count == @slots[..].count(slot => slot != 0)
   claim every slot in @slots { slot <= @count }
+  claim every at in 0..Int(@count) {
+    any byte in 0..256 { @slots[byte] == at + 1 }
+  }
   claim every a in 0..256 {
     every b in 0..a { @slots[a] == 0 or @slots[a] != @slots[b] }
   }
@@ -218,6 +221,7 @@ pub fn Node48.of(depth: Size, branches: [Branch]) -> Node48 {
   for at, branch in branches {
     invariant every byte in 0..256 { slots[byte] <= at }
     invariant every byte in 0..256 { slots[byte] == 0 or branches[slots[byte] - 1].byte == byte }
+    invariant every done in 0..at { slots[branches[done].byte] == done + 1 }
 
     slots[branch.byte] = u8(at + 1)
     children[at] = branch.child
@@ -272,6 +276,7 @@ pub fn Node48.add(edit self, branch: Branch) -> Bool {
 pub fn Node48.remove(edit self, byte: u8) -> Bool {
   proved require @by_byte()[byte] != no_link
 
+  claim never panics
   claim result == (old @count > fewest_of_48)
   claim @depth == old @depth
   claim if result {

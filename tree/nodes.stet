@@ -147,6 +147,8 @@ pub fn Nodes.any_child(self, node: Link) -> Link {
   proved require @view(node) is not none
 
   claim @view(node) is some(view) and result != no_link and view.children.has(result)
+  claim never panics
+  claim terminates
 
   (@branch_after(node, 0) else panic("a node is never empty")).child
 }
@@ -171,6 +173,8 @@ pub fn Nodes.branches(self, node: Link) -> List<Branch> {
   proved require @view(node) is not none
 
   claim @view(node) is some(view) and are_branches_of(result, view.children)
+  claim never panics
+  claim terminates
 
   var branches = List<Branch>(), gap = 0
   while @branch_after(node, gap) is some(branch) {
@@ -214,7 +218,7 @@ pub fn Nodes.prefetch(self, link: Link) {
 // Returns a link to the smallest node that holds these branches, which are in ascending order. One
 // branch needs no node, so it gives that branch's child.
 pub fn Nodes.build(edit self, depth: Size, branches: [Branch]) -> Link {
-  proved require is_ascending(branches)
+  proved require 1 <= branches.size <= 256 and is_ascending(branches)
 
   claim if branches.size == 1 {
     result == branches[0].child and self == old self
@@ -226,6 +230,8 @@ pub fn Nodes.build(edit self, depth: Size, branches: [Branch]) -> Link {
   }
 
   claim every other: Link { other == result or @view(other) == (old self).view(other) }
+  claim never panics
+  claim terminates
 
   match branches.size {
     1 => branches[0].child
@@ -243,6 +249,8 @@ pub fn Nodes.replace(edit self, node: Link, branch: Branch) {
 
   claim (old self).view(node) is some(view)
     and is_replaced(old self, self, node, node, view.with_child(branch.byte, branch.child))
+  claim never panics
+  claim terminates
 
   match node.target() {
     :node4 => @node4.at(node.index()).replace(branch)
@@ -262,6 +270,8 @@ pub fn Nodes.add(edit self, node: Link, branch: Branch) -> Link {
     and is_replaced(old self, self, node, result, view.with_child(branch.byte, branch.child))
   claim (old self).view(node) is some(view)
     and (result == node) == fits(node.target(), child_count(view.children) + 1)
+  claim never panics
+  claim terminates
 
   spec wanted = (@view(node) else never).with_child(branch.byte, branch.child)
   proof counts_are_children(self, node)
@@ -300,6 +310,9 @@ pub fn Nodes.remove(edit self, node: Link, byte: u8) -> Link {
       (result == node) == fits(node.target(), child_count(view.children) - 1)
     }
 
+  claim never panics
+  claim terminates
+
   spec wanted = (@view(node) else never).with_child(byte, no_link)
   proof counts_are_children(self, node)
 
@@ -321,7 +334,7 @@ pub fn Nodes.remove(edit self, node: Link, byte: u8) -> Link {
 
 fn Nodes.rebuild(edit self, node: Link, branches: [Branch], wanted: ProofOnly<View>) -> Link {
   proved require @view(node) is some(view) and view.depth == wanted.depth
-  proved require are_branches_of(branches, wanted.children)
+  proved require are_branches_of(branches, wanted.children) and child_count(wanted.children) >= 1
 
   claim if child_count(wanted.children) == 1 {
     is_released(old self, self, node) and is_only_child(result, wanted.children)
@@ -329,6 +342,9 @@ fn Nodes.rebuild(edit self, node: Link, branches: [Branch], wanted: ProofOnly<Vi
     is_replaced(old self, self, node, result, wanted)
       and fits(result.target(), child_count(wanted.children))
   }
+
+  claim never panics
+  claim terminates
 
   proof one_branch_for_each_child(branches, wanted.children)
   depth = @depth(node)

@@ -159,6 +159,30 @@ pub spec fn Shape.leads_to_nearest(self, top: Link, key: [u8]) -> Bool {
   }
 }
 
+// Whether a key leaves the tree after `depth` bytes, on its way from the parent to the link, or at
+// that link.
+pub spec fn Shape.leaves_at(self, parent: Link, link: Link, key: [u8], depth: Int) -> Bool {
+  @is_on_path(parent, key)
+    and link == @follow(parent, key)
+    and @has(link)
+    and @matched(parent) <= depth < key.size
+    and agree(key, @prefix(link), depth)
+    and every other: Link { not (@has(other) and agree(key, @prefix(other), depth + 1)) }
+}
+
+pub spec fn Shape.is_new_leaf(self, link: Link) -> Bool {
+  link.target() is :leaf and not @has(link)
+}
+
+// Whether this has the leaves that the smaller shape has, and one more with this key.
+pub spec fn Shape.has_one_more_leaf(self, smaller: Shape, leaf: Link, key: [u8]) -> Bool {
+  @has_leaf(leaf) and @prefix(leaf) == key and not smaller.has(leaf) and every other: Link {
+    if other != leaf and other.target() is :leaf {
+      @has(other) == smaller.has(other) and @prefix(other) == smaller.prefix(other)
+    }
+  }
+}
+
 pub proof fn Shape.keys_have_one_leaf(self) {
   require @is_valid()
 

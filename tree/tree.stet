@@ -7,8 +7,9 @@
 part walk, contents
 
 import ./link { Branch, Gap, Link, no_link }
-import ./nodes { NodeCounts, Nodes }
+import ./nodes { NodeCounts, Nodes, is_replaced }
 import ./pool { Pool }
+import ./prefixes { agree, begins }
 import ./shape { Shape }
 import ./stored_key { StoredKey }
 
@@ -42,8 +43,23 @@ pub fn Tree.get(self, key: [u8]) -> edit V? {
 
 // Returns the value that the key had before, if it had one.
 pub fn Tree.put(edit self, key: [u8], take value: V) -> V? {
+  proved require @is_valid() and @stays_apart(key)
+
+  claim @is_valid()
+  claim identical(result, (old self).value_of(key)) and identical(@value_of(key), some(value))
+  claim @keeps_others(old self, key)
+  claim @size() == (old self).size() + if result is none { 1 } else { 0 }
+  claim never panics
+  claim terminates
+
+  spec before = self
+  proof @shape.keys_have_one_leaf()
+
   if @root == no_link {
     @root = @add_leaf(key, value)
+    proof @shape.adding_a_leaf(no_link, key, @root)
+    @shape = proof_only(@shape.with_leaf(no_link, key, @root))
+    proof @shape.keys_have_one_leaf()
     return none
   }
 
@@ -57,20 +73,83 @@ pub fn Tree.put(edit self, key: [u8], take value: V) -> V? {
   if depth == min(key.size, other_key.size) { panic("one key is the start of another") }
   other_byte = other_key[depth]
 
-  branch = Branch { byte: key[depth], child: @add_leaf(key, value) }
-  Position { parent, link } = @descend(key, depth)
-  joined = if link.is_node() and @nodes.depth(link) == depth {
-    @nodes.add(link, branch)
+  leaf = @add_leaf(key, value)
+  position = @descend(key, depth, proof_only(nearest))
+  if position.link.is_node() and @nodes.depth(position.link) == depth {
+    @add_to_node(position, key, depth, leaf)
   } else {
-    sibling = Branch { byte: other_byte, child: link }
-    @nodes.build(
-      depth,
-      if branch.byte < sibling.byte { [branch, sibling] } else { [sibling, branch] },
-    )
+    @add_beside(position, key, depth, leaf, other_byte)
   }
 
-  if joined != link { @relink(parent, key, joined) }
+  proof @shape.keys_have_one_leaf()
   none
+}
+
+// Gives a new leaf to the node that branches where its key leaves the tree.
+fn Tree.add_to_node(edit self, position: Position, key: [u8], depth: Size, leaf: Link) {
+  proved require has_shape(@root, @nodes, @shape) and @shape.is_new_leaf(leaf)
+  proved require @shape.leaves_at(position.parent, position.link, key, depth)
+  proved require position.link.is_node() and @shape.depth(position.link) == depth
+
+  claim has_shape(@root, @nodes, @shape) and identical(@leaves, old @leaves)
+  claim @shape.has_one_more_leaf(old @shape, leaf, key)
+  claim never panics
+  claim terminates
+
+  Position { parent, link } = position
+  proof @shape.following_misses_nothing(parent, key)
+  proof @shape.following_misses_nothing(link, key)
+  proof @shape.adding_a_leaf(link, key, leaf)
+  grown = @nodes.add(link, Branch { byte: key[depth], child: leaf })
+  @shape = proof_only(@shape.with_leaf(link, key, leaf))
+  prove @shape.has_one_more_leaf(old @shape, leaf, key)
+  prove parent != link and @shape.is_on_path(parent, key) and @shape.follow(parent, key) == link
+  prove @nodes.view(grown) == @shape.view(link)
+  prove every other: Link {
+    other == link or other == grown or @nodes.view(other) == @shape.view(other)
+  }
+
+  if grown != link {
+    prove grown.is_node() and not @shape.has(grown)
+    proof @shape.moving_a_node(parent, key, grown)
+    @relink(parent, key, grown)
+    @shape = proof_only(@shape.moved(parent, key, grown))
+  }
+}
+
+// Makes a node for a new leaf whose key leaves the tree partway along a skipped stretch. What was
+// there has `other_byte` at that depth.
+fn Tree.add_beside(
+  edit self,
+  position: Position,
+  key: [u8],
+  depth: Size,
+  leaf: Link,
+  other_byte: u8,
+) {
+  proved require has_shape(@root, @nodes, @shape) and @shape.is_new_leaf(leaf)
+  proved require @shape.leaves_at(position.parent, position.link, key, depth)
+  proved require @shape.prefix(position.link).get(depth) == other_byte
+
+  claim has_shape(@root, @nodes, @shape) and identical(@leaves, old @leaves)
+  claim @shape.has_one_more_leaf(old @shape, leaf, key)
+  claim never panics
+  claim terminates
+
+  Position { parent, link } = position
+  branch = Branch { byte: key[depth], child: leaf }
+  sibling = Branch { byte: other_byte, child: link }
+  node = @nodes.build(
+    depth,
+    if branch.byte < sibling.byte { [branch, sibling] } else { [sibling, branch] },
+  )
+
+  spec split = @shape.split(parent, key, node, depth)
+  proof @shape.adding_a_node(parent, key, node, depth)
+  proof split.adding_a_leaf(node, key, leaf)
+  prove @nodes.view(node) == split.with_leaf(node, key, leaf).view(node)
+  @relink(parent, key, node)
+  @shape = proof_only(split.with_leaf(node, key, leaf))
 }
 
 // Returns the key's value, if it had one.
@@ -152,11 +231,25 @@ fn Tree.nearest_leaf(self, key: [u8]) -> Link {
   link
 }
 
-// Follows a key past every node that branches before `depth`. Some key in the tree has to start
-// with the same `depth` bytes.
-fn Tree.descend(self, key: [u8], depth: Int) -> Position {
+// Follows a key past every node that branches before `depth`. The nearest leaf has to start with
+// the same `depth` bytes.
+fn Tree.descend(self, key: [u8], depth: Size, nearest: ProofOnly<Link>) -> Position {
+  proved require has_shape(@root, @nodes, @shape)
+  proved require @shape.has_leaf(nearest) and agree(key, @shape.prefix(nearest), depth)
+
+  claim @shape.is_on_path(result.parent, key) and result.link == @shape.follow(result.parent, key)
+  claim @shape.matched(result.parent) <= depth <= @shape.depth(result.link)
+  claim @shape.is_under(nearest, result.link)
+  claim never panics
+  claim terminates
+
   var parent = no_link, link = @root
   while link.is_node() and @nodes.depth(link) < depth {
+    invariant @shape.is_on_path(parent, key) and link == @shape.follow(parent, key)
+    invariant @shape.matched(parent) <= depth and @shape.is_under(nearest, link)
+    decreases @shape.steps_left(link)
+
+    proof @shape.following_misses_nothing(link, key)
     (parent, link) = (link, @nodes.follow(link, key))
   }
 
@@ -165,6 +258,23 @@ fn Tree.descend(self, key: [u8], depth: Int) -> Position {
 
 // Replaces the link that the key follows from this parent.
 fn Tree.relink(edit self, parent: Link, key: [u8], child: Link) {
+  proved require parent == no_link
+    or (@nodes.view(parent) is some(view)
+      and key.get(view.depth) is some(byte)
+      and view.children[byte] != no_link)
+  proved require child != no_link
+
+  claim identical(@leaves, old @leaves) and identical(@shape, old @shape)
+  claim if (old @nodes).view(parent) is some(view) {
+    @root == old @root
+      and is_replaced(old @nodes, @nodes, parent, parent, view.with_child(key[view.depth], child))
+  } else {
+    @root == child and @nodes == old @nodes
+  }
+
+  claim never panics
+  claim terminates
+
   if parent == no_link {
     @root = child
   } else {
