@@ -111,6 +111,14 @@ pub spec fn Shape.follow(self, parent: Link, key: [u8]) -> Link {
   if key.get(@depth(parent)) is some(byte) { @child(parent, byte) } else { no_link }
 }
 
+// Whether a search for the key passes through these links in turn. The root has no grandparent.
+pub spec fn Shape.is_path(self, grandparent: Link, parent: Link, link: Link, key: [u8]) -> Bool {
+  @is_on_path(parent, key)
+    and link == @follow(parent, key)
+    and (parent == no_link
+      or (@is_on_path(grandparent, key) and parent == @follow(grandparent, key)))
+}
+
 // The link that a key follows leads to all that starts as the key has so far, and to nothing else.
 pub proof fn Shape.following_misses_nothing(self, parent: Link, key: [u8]) {
   require @is_valid(), @is_on_path(parent, key)

@@ -6,6 +6,7 @@
 // does. Nothing here recurses, so a tree can be of any depth.
 part walk, contents
 
+import ./children { child_count }
 import ./link { Branch, Gap, Link, no_link }
 import ./nodes { NodeCounts, Nodes, is_replaced }
 import ./pool { Pool }
@@ -154,23 +155,79 @@ fn Tree.add_beside(
 
 // Returns the key's value, if it had one.
 pub fn Tree.remove(edit self, key: [u8]) -> V? {
+  proved require @is_valid()
+
+  claim @is_valid()
+  claim identical(result, (old self).value_of(key)) and @value_of(key) is none
+  claim @keeps_others(old self, key)
+  claim @size() == (old self).size() - if result is none { 0 } else { 1 }
+  claim never panics
+  claim terminates
+
+  proof @shape.keys_have_one_leaf()
+
   var grandparent = no_link, parent = no_link, link = @root
   while link.is_node() {
+    invariant @shape.may_lead_to(link, key)
+    invariant if @shape.leaf_for(key) is not none { @shape.is_path(grandparent, parent, link, key) }
+    decreases @shape.steps_left(link)
+
+    proof @shape.search_goes_on(link, key)
     (grandparent, parent, link) = (parent, link, @nodes.follow(link, key))
   }
 
   if not @is_leaf_for(link, key) { return none }
 
+  @unlink(grandparent, parent, key)
+  proof @shape.keys_have_one_leaf()
+  @remove_leaf(link)
+}
+
+// Takes the key's leaf from its parent, which may then shrink, or give way to its last child.
+fn Tree.unlink(edit self, grandparent: Link, parent: Link, key: [u8]) {
+  spec leaf = (old @shape).follow(parent, key)
+
+  proved require has_shape(@root, @nodes, @shape)
+  proved require @shape.is_path(grandparent, parent, leaf, key)
+    and @shape.has_leaf(leaf)
+    and @shape.prefix(leaf) == key
+
+  claim has_shape(@root, @nodes, @shape) and identical(@leaves, old @leaves)
+  claim (old @shape).has_one_more_leaf(@shape, leaf, key)
+  claim never panics
+  claim terminates
+
+  proof @shape.removing_a_leaf(parent, key)
+  @shape = proof_only(@shape.bypassed(parent, key, no_link))
+  prove (old @shape).has_one_more_leaf(@shape, leaf, key)
   if parent == no_link {
     @root = no_link
-  } else {
-    // Nodes don't store what they skip, so one that's replaced by its last child leaves nothing
-    // to merge.
-    remaining = @nodes.remove(parent, key[@nodes.depth(parent)])
-    if remaining != parent { @relink(grandparent, key, remaining) }
+    return
   }
 
-  @remove_leaf(link)
+  // Nodes don't store what they skip, so one that's replaced by its last child leaves nothing to
+  // merge.
+  remaining = @nodes.remove(parent, key[@nodes.depth(parent)])
+  prove grandparent != parent
+    and @shape.is_on_path(grandparent, key)
+    and @shape.follow(grandparent, key) == parent
+  if remaining == parent { return }
+
+  spec is_gone = child_count((old @shape).children(parent)) <= 2
+  proof if is_gone {
+    @shape.removing_a_node(grandparent, key, remaining)
+  } else {
+    @shape.moving_a_node(grandparent, key, remaining)
+  }
+
+  @relink(grandparent, key, remaining)
+  @shape = proof_only(
+    if is_gone {
+      @shape.bypassed(grandparent, key, remaining)
+    } else {
+      @shape.moved(grandparent, key, remaining)
+    }
+  )
 }
 
 fn Tree.leaf(self, link: Link) -> edit Leaf<V> {
