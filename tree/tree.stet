@@ -4,13 +4,13 @@
 // A node only records the position that it branches on, and not the bytes that it skips. So a walk
 // down the tree finds the one leaf that could match, and that leaf's whole key settles whether it
 // does. Nothing here recurses, so a tree can be of any depth.
-part walk, contents
+part contents, walk, walk_order
 
-import ./children { child_count }
+import ./children { child_count, is_first_after }
 import ./link { Branch, Gap, Link, no_link }
-import ./nodes { NodeCounts, Nodes, is_replaced }
+import ./nodes { NodeCounts, Nodes, every_node_fits_its_size, is_replaced }
 import ./pool { Pool }
-import ./prefixes { agree, begins }
+import ./prefixes { agree, alike_sort_together, begins, first_difference_decides }
 import ./shape { Shape }
 import ./stored_key { StoredKey }
 

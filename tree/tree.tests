@@ -128,7 +128,7 @@ fn random_cut(edit rng: Rng, spread: Int) -> Cut {
   Cut { prefix, side: if rng.chance(0.5) { :before } else { :after } }
 }
 
-fn is_past(key: [u8], cut: Cut) -> Bool {
+fn is_beyond(key: [u8], cut: Cut) -> Bool {
   start = key.first_items(cut.prefix.size)
   if cut.side is :before { start >= cut.prefix } else { start > cut.prefix }
 }
@@ -150,7 +150,7 @@ test "a walk gives the keys between its cuts, in order" (seed: Int, spread: Spre
       random_cut(edit rng, spread)
     }
 
-    expected = keys.filter(key => is_past(key, start) and not is_past(key, end))
+    expected = keys.filter(key => is_beyond(key, start) and not is_beyond(key, end))
     expect tree.walk(start, end).map(item => copy item.key) == expected
     expect tree.walk(start, end).all(item => model.get(item.key) == item.value)
   }

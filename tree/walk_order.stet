@@ -1,0 +1,179 @@
+// Where a walk stands in the order of keys, and why each of its moves skips none. Nothing here is
+// compiled.
+part of tree
+
+// Whether a key comes after the cut that has this prefix and side.
+pub spec fn is_past(key: [u8], prefix: [u8], side: Side) -> Bool {
+  if begins(key, prefix) { side is :before } else { prefix.less(key) }
+}
+
+// Whether a key comes after a gap in the node that has this prefix.
+spec fn is_past_gap(key: [u8], prefix: [u8], gap: Int) -> Bool {
+  if begins(key, prefix) {
+    key.size > prefix.size and key[prefix.size] >= gap
+  } else {
+    prefix.less(key)
+  }
+}
+
+// Whether a key is under the pending link, or comes later than all that's been visited.
+spec fn is_ahead(shape: Shape, path: [Step], pending: Link, key: [u8]) -> Bool {
+  if pending != no_link { return is_past(key, shape.prefix(pending), :before) }
+  path.last() is some(step) and is_past_gap(key, shape.prefix(step.node), step.gap)
+}
+
+// The link that the first `count` steps lead to. A step has just taken the byte before its gap.
+spec fn link_after(shape: Shape, path: [Step], count: Int) -> Link {
+  if count == 0 { return shape.root }
+  if path.get(count - 1) is some(step) and step.gap > 0 {
+    shape.child(step.node, u8(step.gap - 1))
+  } else {
+    no_link
+  }
+}
+
+// Whether the steps lead down from the root, and end at the pending link if there is one.
+spec fn is_trail(shape: Shape, path: [Step], pending: Link) -> Bool {
+  (pending == no_link or (shape.has(pending) and pending == link_after(shape, path, path.size)))
+    and every at, step in path {
+      shape.has(step.node) and step.node.is_node() and step.node == link_after(shape, path, at)
+    }
+}
+
+// The keys under a child are just those between the gaps on each side of its byte.
+proof fn child_is_between_gaps(shape: Shape, node: Link, byte: u8, leaf: Link) {
+  spec child = shape.child(node, byte)
+  spec key = shape.prefix(leaf)
+
+  require shape.is_valid(), child != no_link, shape.has(leaf)
+
+  claim is_past(key, shape.prefix(child), :before) == is_past_gap(key, shape.prefix(node), byte)
+  claim is_past(key, shape.prefix(child), :after) == is_past_gap(key, shape.prefix(node), byte + 1)
+
+  prove shape.is_under(child, node) and shape.prefix(child).get(shape.depth(node)) == byte
+  if not begins(key, shape.prefix(node)) {
+    alike_sort_together(shape.prefix(node), shape.prefix(child), shape.depth(node), key)
+  } else if key.get(shape.depth(node)) == byte {
+    prove shape.is_under(leaf, child)
+  } else {
+    first_difference_decides(shape.prefix(child), key, shape.depth(node))
+  }
+}
+
+// Going on to a node's next branch, or past its end if it has no more, passes no key.
+proof fn next_branch_skips_nothing(shape: Shape, node: Link, gap: Int, found: Branch?) {
+  require shape.is_valid(),
+    shape.has(node),
+    node.is_node(),
+    is_first_after(found, shape.children(node), gap)
+
+  claim every leaf: Link {
+    if shape.has_leaf(leaf) {
+      is_past_gap(shape.prefix(leaf), shape.prefix(node), gap)
+        == if found is some(branch) {
+          is_past(shape.prefix(leaf), shape.prefix(branch.child), :before)
+        } else {
+          is_past(shape.prefix(leaf), shape.prefix(node), :after)
+        }
+    }
+  } by {
+    if found is some(branch) { child_is_between_gaps(shape, node, branch.byte, leaf) }
+  }
+}
+
+// What's ahead of a trail with nothing pending is what comes after the link that it ends at.
+proof fn trail_is_past_its_end(shape: Shape, path: [Step], link: Link) {
+  require shape.is_valid(), link != no_link, is_trail(shape, path, link)
+
+  claim every leaf: Link {
+    if shape.has_leaf(leaf) {
+      is_ahead(shape, path, no_link, shape.prefix(leaf))
+        == is_past(shape.prefix(leaf), shape.prefix(link), :after)
+    }
+  } by {
+    if path.last() is some(step) {
+      child_is_between_gaps(shape, step.node, u8(step.gap - 1), leaf)
+    }
+  }
+}
+
+// No other key starts with a leaf's, so the cuts on each side of it split the keys as `less` does.
+proof fn leaf_is_its_own_cut(shape: Shape, link: Link) {
+  require shape.is_valid(), shape.has_leaf(link)
+
+  claim every leaf: Link {
+    if shape.has_leaf(leaf) {
+      key = shape.prefix(leaf)
+      is_past(key, shape.prefix(link), :before) == not key.less(shape.prefix(link))
+        and is_past(key, shape.prefix(link), :after) == shape.prefix(link).less(key)
+    }
+  } by {
+    prove if begins(shape.prefix(leaf), shape.prefix(link)) { leaf == link }
+  }
+}
+
+proof fn later_keys_are_past_too(key: [u8], later: [u8], prefix: [u8], side: Side) {
+  claim if is_past(key, prefix, side) and not later.less(key) { is_past(later, prefix, side) }
+
+  if begins(key, prefix) and not begins(later, prefix) {
+    alike_sort_together(key, prefix, prefix.size, later)
+  }
+
+  if begins(later, prefix) and not begins(key, prefix) {
+    alike_sort_together(later, prefix, prefix.size, key)
+  }
+}
+
+// A search for a cut stops where the cut's prefix leaves the tree, or ends.
+proof fn search_stops_at_the_cut(
+  shape: Shape,
+  path: [Step],
+  link: Link,
+  cut: Cut,
+  nearest: Link,
+  shared: Int,
+  leaf: Link,
+) {
+  spec parent = path.last()?.node else no_link
+  spec pending = if is_past(shape.prefix(nearest), cut.prefix, cut.side) { link } else { no_link }
+  spec key = shape.prefix(leaf)
+
+  require shape.is_valid(),
+    shape.has_leaf(leaf),
+    is_trail(shape, path, link),
+    shape.is_nearest(nearest, cut.prefix)
+  require shared >= 0,
+    agree(cut.prefix, shape.prefix(nearest), shared),
+    not agree(cut.prefix, shape.prefix(nearest), shared + 1)
+  require is_search(shape, path, link, cut.prefix, nearest)
+  require not link.is_node() or shape.depth(link) > shared or shape.depth(link) >= cut.prefix.size
+
+  claim is_ahead(shape, path, pending, key) == is_past(key, cut.prefix, cut.side)
+
+  shape.following_misses_nothing(parent, cut.prefix)
+  if link != no_link { trail_is_past_its_end(shape, path, link) }
+  if shape.is_under(leaf, link) {
+    // It's on the same side as the nearest key.
+    if leaf != nearest and shared < cut.prefix.size {
+      alike_sort_together(shape.prefix(nearest), key, shared + 1, cut.prefix)
+    }
+  } else if link != no_link {
+    alike_sort_together(cut.prefix, shape.prefix(link), shape.matched(parent), key)
+  } else if begins(key, shape.prefix(parent)) {
+    first_difference_decides(cut.prefix, key, shape.depth(parent))
+  } else {
+    alike_sort_together(cut.prefix, shape.prefix(parent), shape.depth(parent), key)
+  }
+}
+
+// Whether a trail has followed this prefix to the link, without losing the nearest leaf.
+spec fn is_search(shape: Shape, path: [Step], link: Link, prefix: [u8], nearest: Link) -> Bool {
+  if path.last() is some(step) {
+    shape.is_on_path(step.node, prefix)
+      and step.gap == (prefix.get(shape.depth(step.node)) else 0) + 1
+      and link == shape.follow(step.node, prefix)
+      and (link == no_link or shape.is_under(nearest, link))
+  } else {
+    link == shape.root and shape.is_under(nearest, link)
+  }
+}
