@@ -11,7 +11,7 @@ pub spec fn is_key(parts: [Part], fields: [Field]) -> Bool {
   fields.size == parts.size and is_leading(parts, fields)
 }
 
-spec fn key_bytes(parts: [Part], fields: [Field]) -> [u8] {
+pub spec fn key_bytes(parts: [Part], fields: [Field]) -> [u8] {
   if parts.size == 0 or fields.size == 0 { return [] }
   part_bytes(parts[0], fields[0]) + key_bytes(parts[1..], fields[1..])
 }

@@ -53,9 +53,32 @@ pub proof fn leading_fields_bound_keys(parts: [Part], key: [Field], leading: [Fi
 
   claim encode(parts, key).less(encode_leading(parts, leading)) == comes_before(parts, key, leading)
 
+  bytes_compare_as_fields_do(parts, key, leading)
+}
+
+// The same of the plain format, for proofs about keys that the code hasn't encoded.
+pub proof fn bytes_compare_as_fields_do(parts: [Part], key: [Field], leading: [Field]) {
+  spec whole = key_bytes(parts, key)
+  spec start = key_bytes(parts, leading)
+
+  require is_key(parts, key), is_leading(parts, leading)
+
+  claim whole.starts_with(start) == identical(key[..leading.size], leading)
+  claim whole.less(start) == comes_before(parts, key, leading)
+  claim (start.less(whole) and not whole.starts_with(start)) == comes_before(parts, leading, key)
+
   keys_compare(parts, key, leading)
-  lower_decides(key_bytes(parts, key), key_bytes(parts, leading))
-  lower_decides(key_bytes(parts, leading), key_bytes(parts, key))
+  one_comes_first(parts, key, leading)
+  lower_decides(whole, start)
+  lower_decides(start, whole)
+}
+
+proof fn one_comes_first(parts: [Part], a: [Field], b: [Field]) {
+  require is_leading(parts, a), is_leading(parts, b), b.size <= a.size
+
+  claim comes_before(parts, b, a) == not (identical(a[..b.size], b) or comes_before(parts, a, b))
+
+  if b.size > 0 { one_comes_first(parts[1..], a[1..], b[1..]) }
 }
 
 // Whether `a` has the lower byte where the two first differ. Unlike `less`, it's false if one is

@@ -6,7 +6,9 @@
 
 pub module
 
-import ./keys
+part tuplemap_rules
+
+import ./keys { bytes_compare_as_fields_do, is_key, key_bytes }
 import ./tree/nodes
 import ./tree/tree { Cut, Side, Tree, Walk }
 
@@ -18,14 +20,31 @@ pub type Mismatch = keys.Mismatch
 pub type NodeCounts = nodes.NodeCounts
 
 pub type TupleMap<V: Owned> { pub readonly parts: List<Part>, tree: Tree<V> }
+  claim @tree.is_valid()
+  claim every bytes: List<u8> { not @tree.has_key(bytes) or is_encoded(@parts, bytes) }
 
 // Makes an empty map, whose keys have one field for each of these parts.
-pub fn TupleMap.new(take parts: List<Part>) -> TupleMap<V> { TupleMap { parts, tree: Tree() } }
+pub fn TupleMap.new(take parts: List<Part>) -> TupleMap<V> {
+  claim result.parts == parts and result.size() == 0
+  claim every key: List<Field> { result.value_of(key) is none }
+
+  TupleMap { parts, tree: Tree() }
+}
 
 // The number of keys.
 pub fn TupleMap.size(self) -> Size { @tree.size() }
 
-pub fn TupleMap.is_empty(self) -> Bool { @size() == 0 }
+pub fn TupleMap.is_empty(self) -> Bool {
+  claim result == every key: List<Field> { @value_of(key) is none }
+  claim result == (@size() == 0)
+
+  proof @tree.is_bare_without_keys()
+  prove every key: List<Field> {
+    @value_of(key) is none or any bytes: List<u8> { @tree.value_of(bytes) is not none }
+  }
+
+  @size() == 0
+}
 
 // Returns the value itself and not a copy, so `if edit map.get(key) is some(value)` can change it.
 pub fn TupleMap.get(self, key: [Field]) -> edit V? fails Mismatch {
@@ -33,29 +52,68 @@ pub fn TupleMap.get(self, key: [Field]) -> edit V? fails Mismatch {
   @tree.get(bytes)
 }
 
-pub fn TupleMap.has(self, key: [Field]) -> Bool fails Mismatch { @get(key) is not none }
+pub fn TupleMap.has(self, key: [Field]) -> Bool fails Mismatch {
+  claim succeeds == is_key(@parts, key)
+  claim if succeeds { result == (@value_of(key) is not none) }
+  claim never panics
+  claim terminates
+
+  @get(key) is not none
+}
 
 // Stores a value under a key, and returns the value that it replaces, if any.
 pub fn TupleMap.put(edit self, key: [Field], take value: V) -> ignorable V? fails Mismatch {
-  claim succeeds == keys.is_key(@parts, key)
+  claim succeeds == is_key(@parts, key)
   claim if fails { identical(self, old self) }
+  claim if succeeds {
+    identical(result, (old self).value_of(key))
+      and identical(@value_of(key), some(value))
+      and @keeps_others(old self, key)
+      and @size() == (old self).size() + if result is none { 1 } else { 0 }
+  }
 
-  @tree.put(keys.encode(@parts, key), value)
+  claim never panics
+  claim terminates
+
+  bytes = keys.encode(@parts, key)
+  proof keys_stay_apart(@parts, key)
+  @tree.put(bytes, value)
 }
 
 // Removes a key, and returns its value, if it had one. The memory is kept for later keys.
 pub fn TupleMap.remove(edit self, key: [Field]) -> ignorable V? fails Mismatch {
-  claim succeeds == keys.is_key(@parts, key)
+  claim succeeds == is_key(@parts, key)
   claim if fails { identical(self, old self) }
+  claim if succeeds {
+    identical(result, (old self).value_of(key))
+      and @value_of(key) is none
+      and @keeps_others(old self, key)
+      and @size() == (old self).size() - if result is none { 0 } else { 1 }
+  }
 
-  @tree.remove(keys.encode(@parts, key))
+  claim never panics
+  claim terminates
+
+  bytes = keys.encode(@parts, key)
+  proof keys_stay_apart(@parts, key)
+  @tree.remove(bytes)
 }
 
 // Removes every key, and frees their memory.
-pub fn TupleMap.clear(edit self) { @tree = Tree() }
+pub fn TupleMap.clear(edit self) {
+  claim @parts == old @parts and @size() == 0
+  claim every key: List<Field> { @value_of(key) is none }
+
+  @tree = Tree()
+}
 
 // How many nodes of each size the tree has now.
-pub fn TupleMap.node_counts(self) -> NodeCounts { @tree.node_counts() }
+pub fn TupleMap.node_counts(self) -> NodeCounts {
+  claim if @size() == 0 { result == NodeCounts {} }
+
+  proof @tree.is_bare_without_keys()
+  @tree.node_counts()
+}
 
 // One end of a range. Its fields can be a whole key, or just the leading ones, which then stand for
 // all the keys that start with them.

@@ -239,6 +239,8 @@ fn Tree.add_leaf(edit self, key: [u8], take value: V) -> Link {
 }
 
 fn Tree.remove_leaf(edit self, link: Link) -> V {
+  proved require @leaves.get(link.index()) is not none
+
   leaf = @leaves.at(link.index()).take() else panic("a leaf is only removed once")
   @leaves.release(link.index())
   leaf.value
