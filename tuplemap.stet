@@ -20,7 +20,6 @@ pub type Mismatch = keys.Mismatch
 pub type NodeCounts = nodes.NodeCounts
 
 pub type TupleMap<V: Owned> { pub readonly parts: List<Part>, tree: Tree<V> }
-  claim @tree.is_valid()
   claim every bytes: List<u8> { not @tree.has_key(bytes) or is_encoded(@parts, bytes) }
 
 // Makes an empty map, whose keys have one field for each of these parts.

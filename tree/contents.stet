@@ -1,17 +1,9 @@
-// What a tree holds, and how its fields agree with its shape. Nothing here is compiled.
+// What a tree holds, and how its leaves agree with its shape. Nothing here is compiled.
 part of tree
 
-pub spec fn Tree.is_valid(self) -> Bool {
-  has_shape(@root, @nodes, @shape) and has_leaves(@leaves, @shape)
-}
-
-spec fn has_shape(root: Link, nodes: Nodes, shape: Shape) -> Bool {
-  shape.is_valid()
-    and root == shape.root
-    and every link: Link { nodes.view(link) == shape.view(link) }
-}
-
-spec fn has_leaves<V: Owned>(leaves: Pool<Leaf<V>?>, shape: Shape) -> Bool {
+// Whether the places in use are just the shape's leaves, and each has the key that the shape gives
+// it.
+spec fn are_leaves_of<V: Owned>(leaves: Pool<Leaf<V>?>, shape: Shape) -> Bool {
   every link: Link {
     if link.target() is :leaf {
       if leaves.get(link.index()) is some(place) {
@@ -24,15 +16,15 @@ spec fn has_leaves<V: Owned>(leaves: Pool<Leaf<V>?>, shape: Shape) -> Bool {
 }
 
 // This reads no values, so a caller who changes one in place has nothing to prove about it.
-pub spec fn Tree.has_key(self, key: [u8]) -> Bool { @shape.leaf_for(key) is not none }
+pub spec fn Tree.has_key(self, key: [u8]) -> Bool { @trunk.shape.leaf_for(key) is not none }
 
 // The value in the leaf that has this key, wherever that leaf is.
 pub spec fn Tree.value_of(self, key: [u8]) -> V? {
   opaque
 
-  claim if has_leaves(@leaves, @shape) { (result is not none) == @has_key(key) }
+  claim (result is not none) == @has_key(key)
 
-  link = try @shape.leaf_for(key)
+  link = try @trunk.shape.leaf_for(key)
   if @leaves.get(link.index()) is some(some(leaf)) { some(leaf.value) } else { none }
 }
 
@@ -53,38 +45,22 @@ pub spec fn Tree.keeps_others(self, before: Tree<V>, key: [u8]) -> Bool {
 }
 
 pub proof fn Tree.get_finds_the_value(self, key: [u8]) {
-  require @is_valid()
-
   claim identical(@get(key), @value_of(key))
 }
 
 // A tree with no keys has nothing left in it, since every node has some key below it.
 pub proof fn Tree.is_bare_without_keys(self) {
-  require @is_valid()
-
   claim (@size() == 0) == every key: List<u8> { @value_of(key) is none }
   claim if @size() == 0 { @node_counts() == NodeCounts {} }
 
-  @shape.keys_have_one_leaf()
+  @trunk.shape.keys_have_one_leaf()
   prove every index: Size {
-    (@leaves.get(index) is not none) == @shape.has_leaf(Link(:leaf, index))
+    (@leaves.get(index) is not none) == @trunk.shape.has_leaf(Link(:leaf, index))
   }
 
   prove every link: Link {
-    if @shape.has_leaf(link) { @value_of(@leaf(link).key.bytes()) is not none }
+    if @trunk.shape.has_leaf(link) { @value_of(@leaf(link).key.bytes()) is not none }
   }
 
-  if @root != no_link { has_a_leaf_below(@root, @nodes, @shape, @root) }
-}
-
-proof fn has_a_leaf_below(root: Link, nodes: Nodes, shape: Shape, top: Link) {
-  require has_shape(root, nodes, shape), shape.has(top)
-  decreases shape.steps_left(top)
-
-  claim any leaf: Link { shape.has_leaf(leaf) and shape.is_under(leaf, top) }
-
-  every_node_fits_its_size(nodes, top)
-  if shape.children(top).find_where(child => child != no_link) is some(byte) {
-    has_a_leaf_below(root, nodes, shape, shape.child(top, u8(byte)))
-  }
+  if @trunk.root != no_link { @trunk.has_a_leaf_below(@trunk.root) }
 }

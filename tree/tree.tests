@@ -15,8 +15,8 @@ fn checked_keys(tree: Tree<Int>, link: Link, edit seen: List<Target>) -> List<Li
   if link.target() is :leaf { return [copy tree.leaf(link).key.bytes()] }
 
   seen.push(link.target())
-  depth = tree.nodes.depth(link)
-  branches = tree.nodes.branches(link)
+  depth = tree.trunk.nodes.depth(link)
+  branches = tree.trunk.nodes.branches(link)
   expect fits(link.target(), branches.size)
 
   var keys = List<List<u8>>()
@@ -32,7 +32,12 @@ fn checked_keys(tree: Tree<Int>, link: Link, edit seen: List<Target>) -> List<Li
 
 fn expect_same(tree: Tree<Int>, model: Map<List<u8>, Int>) {
   var seen = List<Target>()
-  keys = if tree.root == no_link { [] } else { checked_keys(tree, tree.root, edit seen) }
+  keys = if tree.trunk.root == no_link {
+    []
+  } else {
+    checked_keys(tree, tree.trunk.root, edit seen)
+  }
+
   expect keys == model.keys().sorted() and tree.size() == model.size
   expect model.all((key, value) => tree.get(key) == value)
 
@@ -107,7 +112,7 @@ test "removing keys shrinks a node below the root, until none is left" {
     expect_same(tree, model)
   }
 
-  expect tree.root == no_link and tree.node_counts() == NodeCounts {}
+  expect tree.trunk.root == no_link and tree.node_counts() == NodeCounts {}
 }
 
 test "a key that differs only in a skipped stretch removes nothing" {

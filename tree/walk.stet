@@ -17,7 +17,7 @@ pub data Item<V: Owned> { key: [u8], value: read V }
 // What's left to visit is all that's below `pending`, and then the rest of each node on the path,
 // from the deepest up.
 pub type Walk<V: Owned> { tree: read Tree<V>, pending: Link, path: List<Step>, end: Cut }
-  claim @tree.is_valid() and is_trail(@tree.shape, @path, @pending)
+  claim is_trail(@tree.trunk.shape, @path, @pending)
 
 // Whether this key is one of those that the walk has still to give.
 pub spec fn Walk.will_give(self, key: [u8]) -> Bool {
@@ -26,14 +26,15 @@ pub spec fn Walk.will_give(self, key: [u8]) -> Bool {
 
 pub spec fn Walk.value_of(self, key: [u8]) -> V? { @tree.value_of(key) }
 
-spec fn Walk.has_ahead(self, key: [u8]) -> Bool { is_ahead(@tree.shape, @path, @pending, key) }
+spec fn Walk.has_ahead(self, key: [u8]) -> Bool {
+  is_ahead(@tree.trunk.shape, @path, @pending, key)
+}
 
 // A node whose branches after the gap haven't been visited.
 data Step { node: Link, gap: Gap }
 
 pub fn Tree.walk(self, start: Cut, take end: Cut) -> Walk<V> {
   from self
-  proved require @is_valid()
 
   claim identical(result.tree, self)
   claim every key: List<u8> {
@@ -47,34 +48,34 @@ pub fn Tree.walk(self, start: Cut, take end: Cut) -> Walk<V> {
   claim terminates
 
   var path = List<Step>()
-  if @root == no_link { return Walk { tree: self, pending: no_link, path, end } }
+  if @trunk.root == no_link { return Walk { tree: self, pending: no_link, path, end } }
 
-  nearest_leaf = @nearest_leaf(start.prefix)
+  nearest_leaf = @trunk.nearest_leaf(start.prefix)
   nearest = @leaf(nearest_leaf).key.bytes()
   shared = start.prefix.common_prefix(nearest).size
 
   // Follow the prefix for as long as some key does.
-  var link = @root
-  while link.is_node() and @nodes.depth(link) <= shared {
-    invariant is_trail(@shape, path, link)
-      and is_search(@shape, path, link, start.prefix, nearest_leaf)
-    decreases @shape.steps_left(link)
+  var link = @trunk.root
+  while link.is_node() and @trunk.nodes.depth(link) <= shared {
+    invariant is_trail(@trunk.shape, path, link)
+      and is_search(@trunk.shape, path, link, start.prefix, nearest_leaf)
+    decreases @trunk.shape.steps_left(link)
 
-    byte = start.prefix.get(@nodes.depth(link)) else break
-    proof @shape.following_misses_nothing(link, start.prefix)
+    byte = start.prefix.get(@trunk.nodes.depth(link)) else break
+    proof @trunk.shape.following_misses_nothing(link, start.prefix)
     path.push(Step { node: link, gap: Int(byte) + 1 })
-    link = @nodes.child(link, byte)
+    link = @trunk.nodes.child(link, byte)
   }
 
   // Any keys below the link are all on the same side of the cut as the nearest one.
   pending = if start.is_before(nearest) { link } else { no_link }
   prove every leaf: Link {
-    if @shape.has_leaf(leaf) {
-      is_ahead(@shape, path, pending, @shape.prefix(leaf))
-        == is_past(@shape.prefix(leaf), start.prefix, start.side)
+    if @trunk.shape.has_leaf(leaf) {
+      is_ahead(@trunk.shape, path, pending, @trunk.shape.prefix(leaf))
+        == is_past(@trunk.shape.prefix(leaf), start.prefix, start.side)
     }
   } by {
-    search_stops_at_the_cut(@shape, path, link, start, nearest_leaf, shared, leaf)
+    search_stops_at_the_cut(@trunk.shape, path, link, start, nearest_leaf, shared, leaf)
   }
 
   Walk { tree: self, pending, path, end }
@@ -97,7 +98,7 @@ pub Walk<V> is Iterator {
     claim never panics
     claim terminates
 
-    proof @tree.shape.keys_have_one_leaf()
+    proof @tree.trunk.shape.keys_have_one_leaf()
     link = try @next_leaf()
     leaf = @tree.leaf(link)
     if @end.is_before(leaf.key.bytes()) {
@@ -116,7 +117,7 @@ pub Walk<V> is Iterator {
 }
 
 fn Walk.next_leaf(edit self) -> Link? {
-  spec shape = old @tree.shape
+  spec shape = old @tree.trunk.shape
 
   claim identical(@tree, old @tree) and @end == old @end and @pending == no_link
   claim if result is some(link) { shape.has_leaf(link) } else { @path.size == 0 }
@@ -147,13 +148,13 @@ fn Walk.next_leaf(edit self) -> Link? {
     decreases (if link == no_link { @path.size + 1 } else { 0 }, shape.steps_left(link))
 
     if link.is_node() {
-      proof every_node_fits_its_size(@tree.nodes, link)
+      proof every_node_fits_its_size(@tree.trunk.nodes, link)
       @path.push(Step { node: link, gap: 0 })
       @tree.prefetch_children(link)
     }
 
     edit step = try @path.last()
-    found = @tree.nodes.branch_after(step.node, step.gap)
+    found = @tree.trunk.nodes.branch_after(step.node, step.gap)
     proof next_branch_skips_nothing(shape, step.node, step.gap, found)
     if found is some(branch) {
       step.gap = Int(branch.byte) + 1
@@ -174,12 +175,16 @@ fn Walk.next_leaf(edit self) -> Link? {
 // Asks for all of a node's children from memory at once, so that a walk doesn't wait for each in
 // turn.
 fn Tree.prefetch_children(self, node: Link) {
-  proved require @nodes.view(node) is not none
+  proved require @trunk.nodes.view(node) is not none
 
   claim never panics
   claim terminates
 
-  for child in @nodes.unordered_children(node) {
-    if child.target() is :leaf { @leaves.prefetch(child.index()) } else { @nodes.prefetch(child) }
+  for child in @trunk.nodes.unordered_children(node) {
+    if child.target() is :leaf {
+      @leaves.prefetch(child.index())
+    } else {
+      @trunk.nodes.prefetch(child)
+    }
   }
 }
