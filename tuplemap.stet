@@ -8,9 +8,9 @@ pub module
 
 part tuplemap_rules
 
-import ./keys { bytes_compare_as_fields_do, is_key, key_bytes }
+import ./keys { bytes_compare_as_fields_do, comes_before, is_key, is_leading, key_bytes }
 import ./tree/nodes
-import ./tree/tree { Cut, Side, Tree, Walk }
+import ./tree/tree { Cut, Side, Tree, Walk, is_past }
 
 pub type Part = keys.Part
 pub type Kind = keys.Kind
@@ -20,7 +20,7 @@ pub type Mismatch = keys.Mismatch
 pub type NodeCounts = nodes.NodeCounts
 
 pub type TupleMap<V: Owned> { pub readonly parts: List<Part>, tree: Tree<V> }
-  claim every bytes: List<u8> { not @tree.has_key(bytes) or is_encoded(@parts, bytes) }
+  claim has_encoded_keys(@tree, @parts)
 
 // Makes an empty map, whose keys have one field for each of these parts.
 pub fn TupleMap.new(take parts: List<Part>) -> TupleMap<V> {
@@ -123,17 +123,42 @@ pub data Entry<V: Owned> { key: List<Field>, value: read V }
 // Gives entries in the map's order, and finds each one only when it's asked for. It borrows the
 // map, so the map can't change while the scan is in use.
 pub type Scan<V: Owned> { parts: [Part], walk: Walk<V> }
+  claim has_encoded_keys(@walk.tree, @parts)
 
 pub Scan<V> is Iterator {
   fn next(edit self) -> Entry<V>? {
+    claim @is_of_same_map(old self)
+
+    // It gives the first key that's left, with its value, and ends only when no key is left.
+    claim if result is some(entry) {
+      (old self).will_give(entry.key)
+        and identical(@value_of(entry.key), some(entry.value))
+        and every key: List<Field> {
+          @will_give(key) == ((old self).will_give(key) and not identical(key, entry.key))
+            and (not @will_give(key) or comes_before(@parts, entry.key, key))
+        }
+    } else {
+      every key: List<Field> { not (old self).will_give(key) and not @will_give(key) }
+    }
+
+    claim never panics
+    claim terminates
+
     item = try @walk.next()
     key = keys.decode(@parts, item.key) else panic("the tree only has keys that were encoded")
+    proof keys_stay_apart(@parts, key)
+    proof cuts_fall_between_keys(@parts, key)
     Entry { key, value: item.value }
   }
 }
 
 // Scans the whole map.
 pub fn TupleMap.entries(self) -> Scan<V> {
+  claim result.is_of(self)
+  claim every key: List<Field> { result.will_give(key) == (@value_of(key) is not none) }
+  claim never panics
+  claim terminates
+
   @scan(Cut { prefix: [], side: :before }, Cut { prefix: [], side: :after })
 }
 
@@ -142,7 +167,19 @@ pub fn TupleMap.entries(self) -> Scan<V> {
 pub fn TupleMap.starting_with(self, leading: [Field]) -> Scan<V> fails Mismatch {
   from self
 
+  claim succeeds == is_leading(@parts, leading)
+  claim if succeeds {
+    result.is_of(self) and every key: List<Field> {
+      result.will_give(key)
+        == (@value_of(key) is not none and identical(key[..leading.size], leading))
+    }
+  }
+
+  claim never panics
+  claim terminates
+
   prefix = keys.encode_leading(@parts, leading)
+  proof cuts_fall_between_keys(@parts, leading)
   @scan(Cut { prefix, side: :before }, Cut { prefix, side: :after })
 }
 
@@ -150,6 +187,16 @@ pub fn TupleMap.starting_with(self, leading: [Field]) -> Scan<V> fails Mismatch 
 // greater value. If `end` comes before `start`, there are no entries.
 pub fn TupleMap.range(self, start: Bound, end: Bound) -> Scan<V> fails Mismatch {
   from self
+
+  claim succeeds == (start.suits(@parts) and end.suits(@parts))
+  claim if succeeds {
+    result.is_of(self) and every key: List<Field> {
+      result.will_give(key) == (@value_of(key) is not none and is_within(@parts, key, start, end))
+    }
+  }
+
+  claim never panics
+  claim terminates
 
   first = match start {
     :unbounded => @cut([], :before)
@@ -167,6 +214,22 @@ pub fn TupleMap.range(self, start: Bound, end: Bound) -> Scan<V> fails Mismatch 
 }
 
 fn TupleMap.cut(self, leading: [Field], side: Side) -> Cut {
+  claim succeeds == is_leading(@parts, leading)
+  claim if succeeds {
+    every key: List<Field> {
+      if is_key(@parts, key) {
+        is_past(key_bytes(@parts, key), result.prefix, result.side)
+          == if side is :before {
+            not comes_before(@parts, key, leading)
+          } else {
+            comes_before(@parts, leading, key)
+          }
+      }
+    }
+  }
+
+  proof if is_leading(@parts, leading) { cuts_fall_between_keys(@parts, leading) }
+
   Cut { prefix: keys.encode_leading(@parts, leading), side }
 }
 

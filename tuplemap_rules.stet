@@ -22,6 +22,50 @@ pub spec fn TupleMap.keeps_others(self, before: TupleMap<V>, key: [Field]) -> Bo
   }
 }
 
+// Whether this key is one of those that the scan has still to give.
+pub spec fn Scan.will_give(self, key: [Field]) -> Bool {
+  is_key(@parts, key) and @walk.will_give(key_bytes(@parts, key))
+}
+
+// The value that the scan's map has under a key, if any.
+pub spec fn Scan.value_of(self, key: [Field]) -> V? {
+  if is_key(@parts, key) { @walk.tree.value_of(key_bytes(@parts, key)) } else { none }
+}
+
+pub spec fn Scan.is_of(self, map: TupleMap<V>) -> Bool {
+  @parts == map.parts and identical(@walk.tree, map.tree)
+}
+
+pub spec fn Scan.is_of_same_map(self, other: Scan<V>) -> Bool {
+  @parts == other.parts and identical(@walk.tree, other.walk.tree)
+}
+
+pub spec fn Bound.suits(self, parts: [Part]) -> Bool {
+  match self {
+    :unbounded => true
+    :including(fields) | :excluding(fields) => is_leading(parts, fields)
+  }
+}
+
+// A key that starts with a bound's fields comes neither before nor after them.
+pub spec fn is_within(parts: [Part], key: [Field], start: Bound, end: Bound) -> Bool {
+  has_started = match start {
+    :unbounded => true
+    :including(fields) => not comes_before(parts, key, fields)
+    :excluding(fields) => comes_before(parts, fields, key)
+  }
+
+  has_started and match end {
+    :unbounded => true
+    :including(fields) => not comes_before(parts, fields, key)
+    :excluding(fields) => comes_before(parts, key, fields)
+  }
+}
+
+spec fn has_encoded_keys<V: Owned>(tree: Tree<V>, parts: [Part]) -> Bool {
+  every bytes: List<u8> { not tree.has_key(bytes) or is_encoded(parts, bytes) }
+}
+
 spec fn is_encoded(parts: [Part], bytes: [u8]) -> Bool {
   any key: List<Field> { is_key(parts, key) and key_bytes(parts, key) == bytes }
 }
@@ -37,5 +81,24 @@ proof fn keys_stay_apart(parts: [Part], key: [Field]) {
   } by {
     bytes_compare_as_fields_do(parts, key, other)
     bytes_compare_as_fields_do(parts, other, key)
+  }
+}
+
+// The cuts on each side of some fields' bytes split the keys as comparing with those fields does.
+proof fn cuts_fall_between_keys(parts: [Part], leading: [Field]) {
+  spec prefix = key_bytes(parts, leading)
+
+  require is_leading(parts, leading)
+
+  claim every key: List<Field> {
+    if is_key(parts, key) {
+      bytes = key_bytes(parts, key)
+      is_past(bytes, prefix, :before) == not comes_before(parts, key, leading)
+        and is_past(bytes, prefix, :after) == comes_before(parts, leading, key)
+        and identical(key[..leading.size], leading)
+          == not (comes_before(parts, key, leading) or comes_before(parts, leading, key))
+    }
+  } by {
+    bytes_compare_as_fields_do(parts, key, leading)
   }
 }

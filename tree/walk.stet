@@ -16,15 +16,18 @@ pub data Item<V: Owned> { key: [u8], value: read V }
 
 // What's left to visit is all that's below `pending`, and then the rest of each node on the path,
 // from the deepest up.
-pub type Walk<V: Owned> { tree: read Tree<V>, pending: Link, path: List<Step>, end: Cut }
+pub type Walk<V: Owned> {
+  pub readonly tree: read Tree<V>,
+  pending: Link,
+  path: List<Step>,
+  end: Cut,
+}
   claim is_trail(@tree.trunk.shape, @path, @pending)
 
 // Whether this key is one of those that the walk has still to give.
 pub spec fn Walk.will_give(self, key: [u8]) -> Bool {
   @tree.value_of(key) is not none and @has_ahead(key) and not is_past(key, @end.prefix, @end.side)
 }
-
-pub spec fn Walk.value_of(self, key: [u8]) -> V? { @tree.value_of(key) }
 
 spec fn Walk.has_ahead(self, key: [u8]) -> Bool {
   is_ahead(@tree.trunk.shape, @path, @pending, key)
@@ -86,7 +89,7 @@ pub Walk<V> is Iterator {
     claim identical(@tree, old @tree)
     claim if result is some(item) {
       (old self).will_give(item.key)
-        and identical(@value_of(item.key), some(item.value))
+        and identical(@tree.value_of(item.key), some(item.value))
         and every key: List<u8> {
           @will_give(key) == ((old self).will_give(key) and key != item.key)
             and (not @will_give(key) or item.key.less(key))
