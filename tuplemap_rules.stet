@@ -70,7 +70,7 @@ spec fn is_encoded(parts: [Part], bytes: [u8]) -> Bool {
   any key: List<Field> { is_key(parts, key) and key_bytes(parts, key) == bytes }
 }
 
-proof fn keys_stay_apart(parts: [Part], key: [Field]) {
+internal proof fn keys_stay_apart(parts: [Part], key: [Field]) {
   require is_key(parts, key)
 
   claim every other: List<Field> {
