@@ -28,15 +28,6 @@ pub spec fn Tree.value_of(self, key: [u8]) -> V? {
   if @leaves.get(link.index()) is some(some(leaf)) { some(leaf.value) } else { none }
 }
 
-// Whether no key in the tree is the start of this one, or starts with it, unless it's the same.
-pub spec fn Tree.stays_apart(self, key: [u8]) -> Bool {
-  every other: List<u8> {
-    if @value_of(other) is not none and other != key {
-      not key.starts_with(other) and not other.starts_with(key)
-    }
-  }
-}
-
 // Whether every key but this one has the value that it had before, or still has none.
 pub spec fn Tree.keeps_others(self, before: Tree<V>, key: [u8]) -> Bool {
   every other: List<u8> {

@@ -62,7 +62,7 @@ pub proof fn SortedNode.counts_its_children(self) {
   one_branch_for_each_child(branches, @by_byte())
 }
 
-pub fn SortedNode.of(depth: Size, branches: [Branch]) -> SortedNode<fewest, most> {
+internal fn SortedNode.of(depth: Size, branches: [Branch]) -> SortedNode<fewest, most> {
   require fewest <= branches.size <= most
   proved require is_ascending(branches)
 
@@ -94,7 +94,7 @@ pub fn SortedNode.branch_after(self, gap: Gap) -> Branch? {
 
 pub fn SortedNode.unordered_children(self) -> [Link] { @children[..@count] }
 
-pub fn SortedNode.replace(edit self, branch: Branch) {
+internal fn SortedNode.replace(edit self, branch: Branch) {
   proved require @by_byte()[branch.byte] != no_link
 
   claim @depth == old @depth
@@ -105,7 +105,7 @@ pub fn SortedNode.replace(edit self, branch: Branch) {
 }
 
 // Adds a branch whose byte has no child yet, unless the node is full.
-pub fn SortedNode.add(edit self, branch: Branch) -> Bool {
+internal fn SortedNode.add(edit self, branch: Branch) -> Bool {
   proved require @by_byte()[branch.byte] == no_link
 
   claim result == (old @count < most)
@@ -131,7 +131,7 @@ pub fn SortedNode.add(edit self, branch: Branch) -> Bool {
 }
 
 // Removes a byte's child, unless that would leave too few.
-pub fn SortedNode.remove(edit self, byte: u8) -> Bool {
+internal fn SortedNode.remove(edit self, byte: u8) -> Bool {
   proved require @by_byte()[byte] != no_link
 
   claim result == (old @count > fewest)
@@ -211,7 +211,7 @@ pub spec fn Node48.by_byte(self) -> [Link] {
   @slots[..].map(slot => if slot == 0 { no_link } else { @children[slot - 1] })
 }
 
-pub fn Node48.of(depth: Size, branches: [Branch]) -> Node48 {
+internal fn Node48.of(depth: Size, branches: [Branch]) -> Node48 {
   require fewest_of_48 <= branches.size <= 48
   proved require is_ascending(branches)
 
@@ -246,7 +246,7 @@ pub fn Node48.branch_after(self, gap: Gap) -> Branch? {
 
 pub fn Node48.unordered_children(self) -> [Link] { @children[..@count] }
 
-pub fn Node48.replace(edit self, branch: Branch) {
+internal fn Node48.replace(edit self, branch: Branch) {
   proved require @by_byte()[branch.byte] != no_link
 
   claim @depth == old @depth
@@ -255,7 +255,7 @@ pub fn Node48.replace(edit self, branch: Branch) {
   @children[@slots[branch.byte] - 1] = branch.child
 }
 
-pub fn Node48.add(edit self, branch: Branch) -> Bool {
+internal fn Node48.add(edit self, branch: Branch) -> Bool {
   proved require @by_byte()[branch.byte] == no_link
 
   claim result == (old @count < 48)
@@ -273,7 +273,7 @@ pub fn Node48.add(edit self, branch: Branch) -> Bool {
   true
 }
 
-pub fn Node48.remove(edit self, byte: u8) -> Bool {
+internal fn Node48.remove(edit self, byte: u8) -> Bool {
   proved require @by_byte()[byte] != no_link
 
   claim never panics
@@ -304,7 +304,7 @@ pub type Node256 { pub readonly depth: Size, pub readonly count: u16, children: 
 
 pub spec fn Node256.by_byte(self) -> [Link] { @children[..] }
 
-pub fn Node256.of(depth: Size, branches: [Branch]) -> Node256 {
+internal fn Node256.of(depth: Size, branches: [Branch]) -> Node256 {
   require fewest_of_256 <= branches.size <= 256
   proved require is_ascending(branches)
 
@@ -337,7 +337,7 @@ pub fn Node256.branch_after(self, gap: Gap) -> Branch? {
 
 pub fn Node256.unordered_children(self) -> [Link] { @children[..] }
 
-pub fn Node256.replace(edit self, branch: Branch) {
+internal fn Node256.replace(edit self, branch: Branch) {
   proved require @by_byte()[branch.byte] != no_link
 
   claim @depth == old @depth
@@ -347,7 +347,7 @@ pub fn Node256.replace(edit self, branch: Branch) {
 }
 
 // There's always room, so this always returns true.
-pub fn Node256.add(edit self, branch: Branch) -> Bool {
+internal fn Node256.add(edit self, branch: Branch) -> Bool {
   proved require @by_byte()[branch.byte] == no_link
 
   claim result and @depth == old @depth
@@ -358,7 +358,7 @@ pub fn Node256.add(edit self, branch: Branch) -> Bool {
   true
 }
 
-pub fn Node256.remove(edit self, byte: u8) -> Bool {
+internal fn Node256.remove(edit self, byte: u8) -> Bool {
   proved require @by_byte()[byte] != no_link
 
   claim result == (old @count > fewest_of_256)

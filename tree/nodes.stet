@@ -104,7 +104,7 @@ pub fn Nodes.counts(self) -> NodeCounts {
   }
 }
 
-pub inline fn Nodes.depth(self, node: Link) -> Size {
+internal inline fn Nodes.depth(self, node: Link) -> Size {
   proved require @view(node) is not none
 
   claim @view(node) is some(view) and result == view.depth
@@ -119,7 +119,7 @@ pub inline fn Nodes.depth(self, node: Link) -> Size {
 }
 
 // Returns no_link if the byte has no child.
-pub inline fn Nodes.child(self, node: Link, byte: u8) -> Link {
+internal inline fn Nodes.child(self, node: Link, byte: u8) -> Link {
   proved require @view(node) is not none
 
   claim @view(node) is some(view) and result == view.children[byte]
@@ -134,7 +134,7 @@ pub inline fn Nodes.child(self, node: Link, byte: u8) -> Link {
 }
 
 // Returns the child that a key leads to, or no_link if there's none or the key is too short.
-pub inline fn Nodes.follow(self, node: Link, key: [u8]) -> Link {
+internal inline fn Nodes.follow(self, node: Link, key: [u8]) -> Link {
   proved require @view(node) is not none
 
   claim @view(node) is some(view)
@@ -143,7 +143,7 @@ pub inline fn Nodes.follow(self, node: Link, key: [u8]) -> Link {
   if key.get(@depth(node)) is some(byte) { @child(node, byte) } else { no_link }
 }
 
-pub fn Nodes.any_child(self, node: Link) -> Link {
+internal fn Nodes.any_child(self, node: Link) -> Link {
   proved require @view(node) is not none
 
   claim @view(node) is some(view) and result != no_link and view.children.has(result)
@@ -154,7 +154,7 @@ pub fn Nodes.any_child(self, node: Link) -> Link {
 }
 
 // Returns the branch with the lowest byte after the gap.
-pub fn Nodes.branch_after(self, node: Link, gap: Gap) -> Branch? {
+internal fn Nodes.branch_after(self, node: Link, gap: Gap) -> Branch? {
   proved require @view(node) is not none
 
   claim @view(node) is some(view) and is_first_after(result, view.children, gap)
@@ -169,7 +169,7 @@ pub fn Nodes.branch_after(self, node: Link, gap: Gap) -> Branch? {
 }
 
 // Returns a node's branches in ascending order.
-pub fn Nodes.branches(self, node: Link) -> List<Branch> {
+internal fn Nodes.branches(self, node: Link) -> List<Branch> {
   proved require @view(node) is not none
 
   claim @view(node) is some(view) and are_branches_of(result, view.children)
@@ -217,7 +217,7 @@ pub fn Nodes.prefetch(self, link: Link) {
 
 // Returns a link to the smallest node that holds these branches, which are in ascending order. One
 // branch needs no node, so it gives that branch's child.
-pub fn Nodes.build(edit self, depth: Size, branches: [Branch]) -> Link {
+internal fn Nodes.build(edit self, depth: Size, branches: [Branch]) -> Link {
   proved require 1 <= branches.size <= 256 and is_ascending(branches)
 
   claim if branches.size == 1 {
@@ -244,7 +244,7 @@ pub fn Nodes.build(edit self, depth: Size, branches: [Branch]) -> Link {
 }
 
 // Gives a byte that already has a child another one.
-pub fn Nodes.replace(edit self, node: Link, branch: Branch) {
+internal fn Nodes.replace(edit self, node: Link, branch: Branch) {
   proved require @view(node) is some(view) and view.children[branch.byte] != no_link
 
   claim (old self).view(node) is some(view)
@@ -263,7 +263,7 @@ pub fn Nodes.replace(edit self, node: Link, branch: Branch) {
 
 // Adds a branch whose byte has no child yet. Returns the link that the node's parent should now
 // hold, which is a new one if the node had to grow.
-pub fn Nodes.add(edit self, node: Link, branch: Branch) -> Link {
+internal fn Nodes.add(edit self, node: Link, branch: Branch) -> Link {
   proved require @view(node) is some(view) and view.children[branch.byte] == no_link
 
   claim (old self).view(node) is some(view)
@@ -294,7 +294,7 @@ pub fn Nodes.add(edit self, node: Link, branch: Branch) -> Link {
 
 // Removes a byte's child. Returns the link that the node's parent should now hold, which is a new
 // one if the node had to shrink, or its last child if only one is left.
-pub fn Nodes.remove(edit self, node: Link, byte: u8) -> Link {
+internal fn Nodes.remove(edit self, node: Link, byte: u8) -> Link {
   proved require @view(node) is some(view) and view.children[byte] != no_link
 
   claim (old self).view(node) is some(view)

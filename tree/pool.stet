@@ -52,7 +52,7 @@ pub fn Pool.add(edit self, take item: T) -> Size {
 }
 
 // Lets a later item have this place. The old item stays there until then.
-pub fn Pool.release(edit self, index: Size) {
+internal fn Pool.release(edit self, index: Size) {
   proved require @get(index) is not none
 
   claim @get(index) is none

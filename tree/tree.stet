@@ -3,6 +3,9 @@
 //
 // The leaves hold the keys and values, and the trunk leads to them. Nothing here recurses, so a
 // tree can be of any depth.
+//
+// In this folder, a function that has a `proved require` is `internal` and not `pub`. Otherwise
+// every program that imports the package would have to prove the tree again for each release.
 part contents, walk, walk_order
 
 import ./children { is_first_after }
@@ -35,14 +38,12 @@ pub fn Tree.get(self, key: [u8]) -> edit V? {
   if @is_leaf_for(link, key) { @leaf(link).value } else { none }
 }
 
-// Returns the value that the key had before, if it had one.
+// Returns the value that the key had before, if it had one. It panics if one key is the start of
+// another, which TupleMap.put proves that it never asks for.
 pub fn Tree.put(edit self, key: [u8], take value: V) -> V? {
-  proved require @stays_apart(key)
-
   claim identical(result, (old self).value_of(key)) and identical(@value_of(key), some(value))
   claim @keeps_others(old self, key)
   claim @size() == (old self).size() + if result is none { 1 } else { 0 }
-  claim never panics
   claim terminates
 
   proof @trunk.shape.keys_have_one_leaf()

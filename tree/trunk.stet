@@ -54,7 +54,7 @@ pub inline fn Trunk.search(self, key: [u8]) -> Ending {
 }
 
 // Returns a leaf whose key starts with as much of this one as any does.
-pub fn Trunk.nearest_leaf(self, key: [u8]) -> Link {
+internal fn Trunk.nearest_leaf(self, key: [u8]) -> Link {
   proved require @root != no_link
 
   claim @shape.is_nearest(result, key)
@@ -73,7 +73,7 @@ pub fn Trunk.nearest_leaf(self, key: [u8]) -> Link {
   link
 }
 
-pub fn Trunk.add_first(edit self, key: [u8], leaf: Link) {
+internal fn Trunk.add_first(edit self, key: [u8], leaf: Link) {
   proved require @root == no_link and leaf.target() is :leaf
 
   claim @shape.has_one_more_leaf(old @shape, leaf, key)
@@ -85,7 +85,7 @@ pub fn Trunk.add_first(edit self, key: [u8], leaf: Link) {
 
 // Adds the leaf of a key that first differs from the nearest leaf's at `depth`, where that one has
 // `other_byte`.
-pub fn Trunk.add(
+internal fn Trunk.add(
   edit self,
   key: [u8],
   leaf: Link,
@@ -201,7 +201,7 @@ fn Trunk.add_beside(
 }
 
 // Takes the key's leaf from its parent, which may then shrink, or give way to its last child.
-pub fn Trunk.remove(edit self, key: [u8], ending: Ending) {
+internal fn Trunk.remove(edit self, key: [u8], ending: Ending) {
   proved require @shape.is_path(ending.grandparent, ending.parent, ending.link, key)
   proved require @shape.has_leaf(ending.link) and @shape.prefix(ending.link) == key
 
