@@ -68,17 +68,8 @@ pub proof fn bytes_compare_as_fields_do(parts: [Part], key: [Field], leading: [F
   claim (start.less(whole) and not whole.starts_with(start)) == comes_before(parts, leading, key)
 
   keys_compare(parts, key, leading)
-  one_comes_first(parts, key, leading)
   lower_decides(whole, start)
   lower_decides(start, whole)
-}
-
-proof fn one_comes_first(parts: [Part], a: [Field], b: [Field]) {
-  require is_leading(parts, a), is_leading(parts, b), b.size <= a.size
-
-  claim comes_before(parts, b, a) == not (identical(a[..b.size], b) or comes_before(parts, a, b))
-
-  if b.size > 0 { one_comes_first(parts[1..], a[1..], b[1..]) }
 }
 
 // Whether `a` has the lower byte where the two first differ. Unlike `less`, it's false if one is
@@ -141,6 +132,7 @@ proof fn fields_compare(a: Field, b: Field) {
   if a is :text(x) and b is :text(y) {
     escaping_keeps_order(x.bytes, y.bytes)
   } else if a is :bytes(x) and b is :bytes(y) {
+    // Bytes are escaped just as a text is.
     escaping_keeps_order(x, y)
   } else if is_less(a, b) {
     numbers_compare(field_bytes(a), field_bytes(b))

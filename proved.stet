@@ -23,6 +23,7 @@ fn scan_to_the_end<V: Owned + Copy>(map: TupleMap<V>, start: Bound, end: Bound) 
   var rows = List<Row<V>>(), scan = map.range(start, end)
   spec whole = scan
   while scan.next() is some(entry) {
+    // The rows so far are right, and all come before the keys that are left.
     invariant scan.is_of(map) and has_values_of(rows, map) and is_in_order(rows, map.parts)
     invariant every key: List<Field> {
       whole.will_give(key) == (has_row(rows, key) or scan.will_give(key))

@@ -49,9 +49,5 @@ pub proof fn Tree.is_bare_without_keys(self) {
     (@leaves.get(index) is not none) == @trunk.shape.has_leaf(Link(:leaf, index))
   }
 
-  prove every link: Link {
-    if @trunk.shape.has_leaf(link) { @value_of(@leaf(link).key.bytes()) is not none }
-  }
-
   if @trunk.root != no_link { @trunk.has_a_leaf_below(@trunk.root) }
 }

@@ -178,7 +178,6 @@ internal fn Nodes.branches(self, node: Link) -> List<Branch> {
 
   var branches = List<Branch>(), gap = 0
   while @branch_after(node, gap) is some(branch) {
-    invariant 0 <= gap <= 256 and is_ascending(branches)
     invariant every listed in branches { listed.byte < gap }
     invariant if @view(node) is some(view) {
       (every listed in branches { view.children[listed.byte] == listed.child })
@@ -288,7 +287,6 @@ internal fn Nodes.add(edit self, node: Link, branch: Branch) -> Link {
 
   var branches = @branches(node)
   branches.insert(branches.partition_point(other => other.byte < branch.byte), branch)
-  prove are_branches_of(branches, wanted.children)
   @rebuild(node, branches, proof_only(wanted))
 }
 

@@ -23,7 +23,6 @@ pub fn Pool.new() -> Pool<T> { Pool {} }
 pub fn Pool.size(self) -> Size {
   claim (result == 0) == every index: Size { @get(index) is none }
 
-  prove every index in 0..@items.size { @is_used[index] == (@get(index) is not none) }
   @items.size - @vacant.size
 }
 

@@ -12,8 +12,6 @@ pub proof fn first_difference_decides(a: [u8], b: [u8], size: Int) {
   require size >= 0, agree(a, b, size), not agree(a, b, size + 1)
 
   claim a.less(b) == (size < b.size and (size == a.size or a[size] < b[size]))
-
-  less_past(a, b, size)
 }
 
 // Two strings that start alike are on the same side of any that doesn't start that way.

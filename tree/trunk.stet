@@ -78,7 +78,6 @@ internal fn Trunk.add_first(edit self, key: [u8], leaf: Link) {
 
   claim @shape.has_one_more_leaf(old @shape, leaf, key)
 
-  proof @shape.adding_a_leaf(no_link, key, leaf)
   @root = leaf
   @shape = proof_only(@shape.with_leaf(no_link, key, leaf))
 }

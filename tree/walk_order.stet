@@ -50,13 +50,8 @@ proof fn child_is_between_gaps(shape: Shape, node: Link, byte: u8, leaf: Link) {
   claim is_past(key, shape.prefix(child), :before) == is_past_gap(key, shape.prefix(node), byte)
   claim is_past(key, shape.prefix(child), :after) == is_past_gap(key, shape.prefix(node), byte + 1)
 
-  prove shape.is_under(child, node) and shape.prefix(child).get(shape.depth(node)) == byte
   if not begins(key, shape.prefix(node)) {
     alike_sort_together(shape.prefix(node), shape.prefix(child), shape.depth(node), key)
-  } else if key.get(shape.depth(node)) == byte {
-    prove shape.is_under(leaf, child)
-  } else {
-    first_difference_decides(shape.prefix(child), key, shape.depth(node))
   }
 }
 
@@ -107,21 +102,11 @@ proof fn leaf_is_its_own_cut(shape: Shape, link: Link) {
       is_past(key, shape.prefix(link), :before) == not key.less(shape.prefix(link))
         and is_past(key, shape.prefix(link), :after) == shape.prefix(link).less(key)
     }
-  } by {
-    prove if begins(shape.prefix(leaf), shape.prefix(link)) { leaf == link }
   }
 }
 
 proof fn later_keys_are_past_too(key: [u8], later: [u8], prefix: [u8], side: Side) {
   claim if is_past(key, prefix, side) and not later.less(key) { is_past(later, prefix, side) }
-
-  if begins(key, prefix) and not begins(later, prefix) {
-    alike_sort_together(key, prefix, prefix.size, later)
-  }
-
-  if begins(later, prefix) and not begins(key, prefix) {
-    alike_sort_together(later, prefix, prefix.size, key)
-  }
 }
 
 // A search for a cut stops where the cut's prefix leaves the tree, or ends.
