@@ -31,16 +31,19 @@ pub fn TupleMap.new(take parts: List<Part>) -> TupleMap<V> {
 }
 
 // The number of keys.
-pub fn TupleMap.size(self) -> Size { @tree.size() }
-
-pub fn TupleMap.is_empty(self) -> Bool {
-  claim result == every key: List<Field> { @value_of(key) is none }
-  claim result == (@size() == 0)
+pub fn TupleMap.size(self) -> Size {
+  claim (result == 0) == every key: List<Field> { @value_of(key) is none }
 
   proof @tree.is_bare_without_keys()
   prove every key: List<Field> {
     @value_of(key) is none or any bytes: List<u8> { @tree.value_of(bytes) is not none }
   }
+
+  @tree.size()
+}
+
+pub fn TupleMap.is_empty(self) -> Bool {
+  claim result == every key: List<Field> { @value_of(key) is none }
 
   @size() == 0
 }

@@ -156,6 +156,14 @@ fn Walk.next_leaf(edit self) -> Link? {
       @tree.prefetch_children(link)
     }
 
+    // Entering a node passes no key, and nor does either move below.
+    prove every leaf: Link {
+      if shape.has_leaf(leaf) {
+        is_ahead(shape, @path, no_link, shape.prefix(leaf))
+          == (old self).has_ahead(shape.prefix(leaf))
+      }
+    }
+
     edit step = try @path.last()
     found = @tree.trunk.nodes.branch_after(step.node, step.gap)
     proof next_branch_skips_nothing(shape, step.node, step.gap, found)
@@ -165,6 +173,9 @@ fn Walk.next_leaf(edit self) -> Link? {
     } else {
       spec finished = step.node
       @path.pop()
+
+      // The walk is now just past the node that it has left.
+      prove is_trail(shape, @path, finished)
       proof trail_is_past_its_end(shape, @path, finished)
       link = no_link
     }
