@@ -53,6 +53,15 @@ spec fn is_in_order<V: Owned>(rows: [Row<V>], parts: [Part]) -> Bool {
   }
 }
 
+fn look_up<V: Owned + Copy>(map: TupleMap<V>, key: [Field]) -> V? {
+  claim succeeds == is_key(map.parts, key)
+  claim if succeeds { identical(result, map.value_of(key)) }
+  claim never panics
+  claim terminates
+
+  map.get(key)
+}
+
 // Writing to what `get` finds changes that key's value, and nothing else.
 fn change_in_place<V: Owned>(edit map: TupleMap<V>, key: [Field], take value: V) {
   claim succeeds == is_key(map.parts, key)
@@ -74,7 +83,7 @@ fn use_all<V: Owned + Copy>(parts: List<Part>, key: [Field], value: V) -> Bool {
   map.put(key, value)
   change_in_place(edit map, key, value)
   _ = (scan_to_the_end(map, :unbounded, :unbounded), map.entries(), map.starting_with(key))
-  _ = (map.has(key), map.node_counts())
+  _ = (look_up(map, key), map.has(key), map.node_counts())
   map.remove(key)
   map.clear()
   map.is_empty()
