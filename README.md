@@ -79,9 +79,25 @@ For every list of parts, and every key that matches it:
 - A key's bytes decode to that same key. Two different keys never have the same bytes, and decoding never panics, whatever bytes it's given.
 - A key's bytes start with those of some leading fields exactly when the key starts with those fields, and otherwise sort on the correct side of them.
 
-And of the map:
-- No node ever has fewer children than the threshold for its size, so none is empty. This relies on checks at run time that a node is built with a number of children that suits it, and isn't given a byte twice.
-- `put` and `remove` fail exactly when the key doesn't match the parts, and then leave the map as it was. That's proved for maps of Int.
+And of the map, after any series of calls:
+- **Lookups.** `get` and `has` find the last value that was put under a key, until it's removed or the map is cleared. `put` and `remove` return the value that the key had. They change no other key, and nor does changing a value in place.
+- **Size.** `size` goes up by one for a new key, and down by one for a removed key. It's 0, and `is_empty` is true, exactly when the map has no keys.
+- **Scans.** `entries`, `starting_with` and `range` give every key within their bounds, once, and no other. The keys come in part-by-part order, each just as it was inserted and with its own value.
+- **Nodes.** A node changes size at exactly the numbers above, and keeps all of its children when it does. None is ever below the threshold for its size, so none is empty. Every node can be reached from the root and has a key below it, so a map with no keys has no nodes.
+- **Refusals.** Each call that takes fields fails exactly when they don't match the parts, and then leaves the map as it was.
+- **No crashes.** Lookups, `put`, `remove`, starting a scan and each step of one always finish, and never panic. So none of the checks that they still make at run time can fail.
+
+The claims are beside each call in tuplemap.stet, in the words that tuplemap_rules.stet and keys_order.stet define. proved.stet has those about several calls, and tree/nodes.stet those about sizes. The tree's proofs start from tree/shape.stet.
+
+### Where the proofs stop
+- Stet proves generic code for one type at a time. The proofs about keys and nodes involve no values, and so hold for every map. The rest are checked for three types of value: Int, Text, and an optional record with a text, floats and a Map in it. The code is the same for any other, and never looks inside a value.
+- They suppose that memory doesn't run out, and say nothing about speed.
+- Every NaN counts as the same key, so a NaN comes back as a NaN, but perhaps with other bits.
 
 ## What's only tested
-That the tree stores and finds the right bytes is only tested. That covers what lookups and scans return, the order in which a scan visits the bytes, and that a node changes size at the numbers above, keeps its children and leaves no node behind. The tests compare the map with a plain sorted list, and check the tree's shape as keys come and go. test/large.stet runs a million keys, a tree that's 5,000 nodes deep, and keys with 10 MB of zero bytes. That `decode` refuses bytes that no key has is only tested too.
+- The numbers that `node_counts` gives for a map that has keys.
+- Which `Mismatch` a refusal gives, and its text.
+- That `decode` refuses bytes that no key has.
+- That a removed item's place is used again.
+
+The tests also compare the map with a plain sorted list, and check the tree's shape as keys come and go. test/large.stet runs a million keys, a tree that's 5,000 nodes deep, and keys with 10 MB of zero bytes.
