@@ -76,7 +76,7 @@ A scan is slower than a SortedMap's, mostly because it decodes each key into a n
 ## What's proved
 For every list of parts, and every key that matches it:
 - Keys' bytes sort exactly as the keys do part by part, including negative numbers, descending parts and zero bytes in text.
-- A key's bytes decode to that same key. Two different keys never have the same bytes, and decoding never panics, whatever bytes it's given.
+- A key's bytes decode to that same key, and two different keys never have the same bytes. `decode` refuses all other bytes, and never panics or hangs on them.
 - A key's bytes start with those of some leading fields exactly when the key starts with those fields, and otherwise sort on the correct side of them.
 
 And of the map, after any series of calls:
@@ -97,7 +97,6 @@ The claims are beside each call in tuplemap.stet, in the words that tuplemap_rul
 ## What's only tested
 - The numbers that `node_counts` gives for a map that has keys.
 - Which `Mismatch` a refusal gives, and its text.
-- That `decode` refuses bytes that no key has.
 - That a removed item's place is used again.
 
 The tests also compare the map with a plain sorted list, and check the tree's shape as keys come and go. test/large.stet runs a million keys, a tree that's 5,000 nodes deep, and keys with 10 MB of zero bytes.

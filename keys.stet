@@ -127,6 +127,11 @@ fn invert(edit bytes: [u8]) {
 // Returns the key that `encode` turned into these bytes, or none if there's no such key.
 pub fn decode(parts: [Part], bytes: [u8]) -> List<Field>? {
   claim never panics
+  claim terminates
+  claim if result is some(decoded) {
+    is_key(parts, decoded) and key_bytes(parts, decoded) == bytes
+  }
+
   claim every original: List<Field> {
     if is_key(parts, original) and bytes == key_bytes(parts, original) {
       result is some(decoded) and identical(decoded, original)
@@ -136,6 +141,8 @@ pub fn decode(parts: [Part], bytes: [u8]) -> List<Field>? {
   var key = List<Field>(), rest = bytes
   key.reserve_exact(parts.size)
   for position, part in parts {
+    invariant key.size == position and is_leading(parts, key)
+    invariant key_bytes(parts, key) + rest == bytes
     invariant every original: List<Field> {
       if is_key(parts, original) and bytes == key_bytes(parts, original) {
         identical(key, original[..position])
@@ -144,6 +151,7 @@ pub fn decode(parts: [Part], bytes: [u8]) -> List<Field>? {
     }
 
     (field, size) = try read_field(part, rest)
+    proof key_bytes_push(parts, key, field)
     key.push(field)
     rest = rest[size..]
   }
@@ -153,7 +161,15 @@ pub fn decode(parts: [Part], bytes: [u8]) -> List<Field>? {
 
 // Returns the field that the input starts with, and how many bytes it took.
 fn read_field(part: Part, input: [u8]) -> (Field, Size)? {
-  claim if result is some((_, size)) { size <= input.size }
+  claim if result is some((field, size)) {
+    field.kind() == part.kind and size <= input.size and input[..size] == part_bytes(part, field)
+  } by {
+    if result is some((found, _)) {
+      field_was_written(part, found, input)
+      field_reads_back(part, found, input)
+    }
+  }
+
   claim every original: Field {
     if original.kind() == part.kind and input.starts_with(part_bytes(part, original)) {
       result is some((field, size))

@@ -1,4 +1,5 @@
-// The proof that every key decodes to what was encoded. Nothing here is compiled.
+// The proof that every key decodes to what was encoded, and that no other bytes decode. Nothing
+// here is compiled.
 part of keys
 
 pub proof fn keys_decode_unchanged(parts: [Part], key: List<Field>) {
@@ -54,6 +55,14 @@ proof fn unescaping_undoes_escaping(bytes: [u8], input: [u8]) {
   }
 }
 
+proof fn escaping_undoes_unescaping(input: [u8]) {
+  claim if unescaped(input) is some(bytes) { input.starts_with(escaped(bytes)) }
+
+  if input.size >= 2 {
+    escaping_undoes_unescaping(if input[0] == 0 { input[2..] } else { input[1..] })
+  }
+}
+
 // What a reader finds in an input that starts with a field.
 proof fn field_reads_back(part: Part, field: Field, input: [u8]) {
   spec plain = upright(input, part.order is :descending)
@@ -74,4 +83,21 @@ proof fn field_reads_back(part: Part, field: Field, input: [u8]) {
 
   if field is :text(text) { unescaping_undoes_escaping(text.bytes, plain) }
   if field is :bytes(bytes) { unescaping_undoes_escaping(bytes, plain) }
+}
+
+// The other way round: an input in which a reader finds a field starts with that field's bytes.
+proof fn field_was_written(part: Part, field: Field, input: [u8]) {
+  spec plain = upright(input, part.order is :descending)
+  spec written = field_bytes(field)
+  spec is_found = match field {
+    :text(text) => unescaped(plain) == some(text.bytes)
+    :bytes(bytes) => unescaped(plain) == some(bytes)
+    else => written.size <= plain.size and big_endian(plain[..written.size]) == big_endian(written)
+  }
+
+  claim if is_found { input.starts_with(part_bytes(part, field)) }
+
+  escaping_undoes_unescaping(plain)
+  if written.size <= plain.size { big_endian_order(plain[..written.size], written) }
+  prove if is_found { plain.starts_with(written) }
 }
