@@ -50,6 +50,7 @@ pub fn Field.kind(self) -> Kind {
 pub fn encode(parts: [Part], key: [Field]) -> List<u8> fails Mismatch {
   claim succeeds == is_key(parts, key)
   claim if succeeds { result == key_bytes(parts, key) }
+  claim if fails mismatch { mismatch.explains_key(parts, key) }
 
   if key.size < parts.size { fail :wrong_count(parts.size, key.size) }
   encode_leading(parts, key)
@@ -60,6 +61,7 @@ pub fn encode(parts: [Part], key: [Field]) -> List<u8> fails Mismatch {
 pub fn encode_leading(parts: [Part], fields: [Field]) -> List<u8> fails Mismatch {
   claim succeeds == is_leading(parts, fields)
   claim if succeeds { result == key_bytes(parts, fields) }
+  claim if fails mismatch { mismatch.explains_leading(parts, fields) }
 
   if fields.size > parts.size { fail :wrong_count(parts.size, fields.size) }
 

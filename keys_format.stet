@@ -11,6 +11,32 @@ pub spec fn is_key(parts: [Part], fields: [Field]) -> Bool {
   fields.size == parts.size and is_leading(parts, fields)
 }
 
+// Whether this truly says why these can't be the first fields of a key. It has to name the first
+// field that's of the wrong kind, unless there are too many.
+pub spec fn Mismatch.explains_leading(self, parts: [Part], fields: [Field]) -> Bool {
+  if fields.size > parts.size { return @has_counts_of(parts, fields) }
+
+  self is :wrong_kind(position, expected, given)
+    and 0 <= position < fields.size
+    and is_leading(parts, fields[..position])
+    and expected == parts[position].kind
+    and given == fields[position].kind()
+    and given != expected
+}
+
+// The same for a whole key, which can also have too few fields.
+pub spec fn Mismatch.explains_key(self, parts: [Part], fields: [Field]) -> Bool {
+  if fields.size < parts.size {
+    @has_counts_of(parts, fields)
+  } else {
+    @explains_leading(parts, fields)
+  }
+}
+
+spec fn Mismatch.has_counts_of(self, parts: [Part], fields: [Field]) -> Bool {
+  self is :wrong_count(expected, given) and expected == parts.size and given == fields.size
+}
+
 pub spec fn key_bytes(parts: [Part], fields: [Field]) -> [u8] {
   if parts.size == 0 or fields.size == 0 { return [] }
   part_bytes(parts[0], fields[0]) + key_bytes(parts[1..], fields[1..])

@@ -55,6 +55,7 @@ spec fn is_in_order<V: Owned>(rows: [Row<V>], parts: [Part]) -> Bool {
 
 fn look_up<V: Owned + Copy>(map: TupleMap<V>, key: [Field]) -> V? {
   claim succeeds == is_key(map.parts, key)
+  claim if fails mismatch { mismatch.explains_key(map.parts, key) }
   claim if succeeds { identical(result, map.value_of(key)) }
   claim never panics
   claim terminates

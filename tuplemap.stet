@@ -56,6 +56,7 @@ pub fn TupleMap.get(self, key: [Field]) -> edit V? fails Mismatch {
 
 pub fn TupleMap.has(self, key: [Field]) -> Bool fails Mismatch {
   claim succeeds == is_key(@parts, key)
+  claim if fails mismatch { mismatch.explains_key(@parts, key) }
   claim if succeeds { result == (@value_of(key) is not none) }
   claim never panics
   claim terminates
@@ -66,6 +67,7 @@ pub fn TupleMap.has(self, key: [Field]) -> Bool fails Mismatch {
 // Stores a value under a key, and returns the value that it replaces, if any.
 pub fn TupleMap.put(edit self, key: [Field], take value: V) -> ignorable V? fails Mismatch {
   claim succeeds == is_key(@parts, key)
+  claim if fails mismatch { mismatch.explains_key(@parts, key) }
   claim if fails { identical(self, old self) }
   claim if succeeds {
     identical(result, (old self).value_of(key))
@@ -85,6 +87,7 @@ pub fn TupleMap.put(edit self, key: [Field], take value: V) -> ignorable V? fail
 // Removes a key, and returns its value, if it had one. The memory is kept for later keys.
 pub fn TupleMap.remove(edit self, key: [Field]) -> ignorable V? fails Mismatch {
   claim succeeds == is_key(@parts, key)
+  claim if fails mismatch { mismatch.explains_key(@parts, key) }
   claim if fails { identical(self, old self) }
   claim if succeeds {
     identical(result, (old self).value_of(key))
@@ -171,6 +174,7 @@ pub fn TupleMap.starting_with(self, leading: [Field]) -> Scan<V> fails Mismatch 
   from self
 
   claim succeeds == is_leading(@parts, leading)
+  claim if fails mismatch { mismatch.explains_leading(@parts, leading) }
   claim if succeeds {
     result.is_of(self) and every key: List<Field> {
       result.will_give(key)
@@ -192,6 +196,10 @@ pub fn TupleMap.range(self, start: Bound, end: Bound) -> Scan<V> fails Mismatch 
   from self
 
   claim succeeds == (start.suits(@parts) and end.suits(@parts))
+  claim if fails mismatch {
+    start.is_refused_for(mismatch, @parts) or end.is_refused_for(mismatch, @parts)
+  }
+
   claim if succeeds {
     result.is_of(self) and every key: List<Field> {
       result.will_give(key) == (@value_of(key) is not none and is_within(@parts, key, start, end))
@@ -218,6 +226,7 @@ pub fn TupleMap.range(self, start: Bound, end: Bound) -> Scan<V> fails Mismatch 
 
 fn TupleMap.cut(self, leading: [Field], side: Side) -> Cut {
   claim succeeds == is_leading(@parts, leading)
+  claim if fails mismatch { mismatch.explains_leading(@parts, leading) }
   claim if succeeds {
     every key: List<Field> {
       if is_key(@parts, key) {

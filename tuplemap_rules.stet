@@ -47,6 +47,13 @@ pub spec fn Bound.suits(self, parts: [Part]) -> Bool {
   }
 }
 
+pub spec fn Bound.is_refused_for(self, mismatch: Mismatch, parts: [Part]) -> Bool {
+  match self {
+    :unbounded => false
+    :including(fields) | :excluding(fields) => mismatch.explains_leading(parts, fields)
+  }
+}
+
 // A key that starts with a bound's fields comes neither before nor after them.
 pub spec fn is_within(parts: [Part], key: [Field], start: Bound, end: Bound) -> Bool {
   has_started = match start {
