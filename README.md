@@ -83,7 +83,7 @@ And of the map, after any series of calls:
 - **Lookups.** `get` and `has` find the last value that was put under a key, until it's removed or the map is cleared. `put` and `remove` return the value that the key had. They change no other key, and nor does changing a value in place.
 - **Size.** `size` goes up by one for a new key, and down by one for a removed key. It's 0, and `is_empty` is true, exactly when the map has no keys.
 - **Scans.** `entries`, `starting_with` and `range` give every key within their bounds, once, and no other. The keys come in part-by-part order, each just as it was inserted and with its own value.
-- **Nodes.** A node changes size at exactly the numbers above, and keeps all of its children when it does. None is ever below the threshold for its size, so none is empty. Every node can be reached from the root and has a key below it, so a map with no keys has no nodes.
+- **Nodes.** A node changes size at exactly the numbers above, and keeps all of its children when it does. None is ever below the threshold for its size, so none is empty. Every node can be reached from the root and has a key below it, so a map with no keys has no nodes. `node_counts` counts each node once, under its own size.
 - **Refusals.** Each call that takes fields fails exactly when they don't match the parts, and then leaves the map as it was. Its `Mismatch` has the true numbers of parts and fields, or else the first field that's of the wrong kind.
 - **No crashes.** Lookups, `put`, `remove`, starting a scan and each step of one always finish, and never panic. So none of the checks that they still make at run time can fail.
 
@@ -95,7 +95,6 @@ The claims are beside each call in tuplemap.stet, in the words that tuplemap_rul
 - Every NaN counts as the same key, so a NaN comes back as a NaN, but perhaps with other bits.
 
 ## What's only tested
-- The numbers that `node_counts` gives for a map that has keys.
 - The text that a `Mismatch` prints.
 - That a removed item's place is used again.
 

@@ -114,8 +114,10 @@ pub fn TupleMap.clear(edit self) {
 
 // How many nodes of each size the tree has now.
 pub fn TupleMap.node_counts(self) -> NodeCounts {
+  claim @tree.has_nodes(result)
   claim if @size() == 0 { result == NodeCounts {} }
 
+  proof @tree.counts_every_node()
   proof @tree.is_bare_without_keys()
   @tree.node_counts()
 }

@@ -51,3 +51,12 @@ pub proof fn Tree.is_bare_without_keys(self) {
 
   if @trunk.root != no_link { @trunk.has_a_leaf_below(@trunk.root) }
 }
+
+// Whether these are the numbers of nodes of each size that the root leads to.
+pub spec fn Tree.has_nodes(self, counts: NodeCounts) -> Bool { counts.are_of(@trunk.shape.links()) }
+
+pub proof fn Tree.counts_every_node(self) {
+  claim @has_nodes(@node_counts())
+
+  @trunk.nodes.counts_every_node(@trunk.shape.links())
+}

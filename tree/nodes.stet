@@ -17,6 +17,14 @@ pub type Nodes {
 // How many nodes there are of each size.
 pub data NodeCounts { node4: Int = 0, node16: Int = 0, node48: Int = 0, node256: Int = 0 }
 
+// Whether these are the numbers of links that lead to each size of node.
+internal spec fn NodeCounts.are_of(self, links: [Link]) -> Bool {
+  @node4 == links.count(link => link.target() == :node4)
+    and @node16 == links.count(link => link.target() == :node16)
+    and @node48 == links.count(link => link.target() == :node48)
+    and @node256 == links.count(link => link.target() == :node256)
+}
+
 // The rule on sizes, from NOTES.md and not from the code's constants.
 pub spec fn fits(target: Target, count: Int) -> Bool {
   match target {
@@ -101,6 +109,41 @@ pub fn Nodes.counts(self) -> NodeCounts {
     node16: @node16.size(),
     node48: @node48.size(),
     node256: @node256.size(),
+  }
+}
+
+pub proof fn Nodes.counts_every_node(self, links: [Link]) {
+  require links.all_distinct(link => link)
+  require every link: Link {
+    (links.has(link) and link.is_node()) == (@view(link) is not none)
+  }
+
+  claim @counts().are_of(links)
+
+  one_link_for_each_use(links, :node4, @node4.is_used)
+  one_link_for_each_use(links, :node16, @node16.is_used)
+  one_link_for_each_use(links, :node48, @node48.is_used)
+  one_link_for_each_use(links, :node256, @node256.is_used)
+}
+
+proof fn one_link_for_each_use(links: [Link], target: Target, is_used: [Bool]) {
+  require links.all_distinct(link => link), is_used.size <= 1 << 56
+  require every link: Link {
+    if link.target() == target {
+      links.has(link) == (link.index() < is_used.size and is_used[link.index()])
+    }
+  }
+
+  decreases links.size
+
+  claim links.count(link => link.target() == target) == is_used.count(each => each)
+
+  if links.last() is some(last) {
+    prove links.has(last)
+    rest = if last.target() == target { is_used.with_item_at(last.index(), false) } else { is_used }
+    one_link_for_each_use(links[..links.size - 1], target, rest)
+  } else {
+    prove every index in 0..is_used.size { links.has(Link(target, index)) == is_used[index] }
   }
 }
 

@@ -3,7 +3,7 @@
 pub type Pool<T: Owned> {
   items: List<T> = [],
   vacant: List<Size> = [],
-  is_used: ProofOnly<List<Bool>> = proof_only([]),
+  pub readonly is_used: ProofOnly<List<Bool>> = proof_only([]),
 }
   claim @is_used.size == @items.size
   claim @is_used.count(is_used => is_used) == @items.size - @vacant.size

@@ -16,6 +16,9 @@ pub spec fn Shape.empty() -> Shape { Shape { root: no_link, spots: SpecMap() } }
 
 pub spec fn Shape.has(self, link: Link) -> Bool { @spots.get(link) is not none }
 
+// Each node and leaf, once. In a valid shape, the root leads to them all.
+pub spec fn Shape.links(self) -> [Link] { @spots.keys() }
+
 pub spec fn Shape.prefix(self, link: Link) -> [u8] {
   if @spots.get(link) is some(spot) { spot.prefix } else { [] }
 }
