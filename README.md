@@ -84,6 +84,7 @@ And of the map, after any series of calls:
 - **Size.** `size` goes up by one for a new key, and down by one for a removed key. It's 0, and `is_empty` is true, exactly when the map has no keys.
 - **Scans.** `entries`, `starting_with` and `range` give every key within their bounds, once, and no other. The keys come in part-by-part order, each just as it was inserted and with its own value.
 - **Nodes.** A node changes size at exactly the numbers above, and keeps all of its children when it does. None is ever below the threshold for its size, so none is empty. Every node can be reached from the root and has a key below it, so a map with no keys has no nodes. `node_counts` counts each node once, under its own size.
+- **Reuse.** A removed key or node gives up its place, and the map only makes a new place when all those of its kind are in use.
 - **Refusals.** Each call that takes fields fails exactly when they don't match the parts, and then leaves the map as it was. Its `Mismatch` has the true numbers of parts and fields, or else the first field that's of the wrong kind.
 - **No crashes.** Lookups, `put`, `remove`, starting a scan and each step of one always finish, and never panic. So none of the checks that they still make at run time can fail.
 
@@ -96,6 +97,6 @@ The claims are beside each call in tuplemap.stet, in the words that tuplemap_rul
 
 ## What's only tested
 - The text that a `Mismatch` prints.
-- That a removed item's place is used again.
+- How much memory is allocated: that a map stops growing while keys come and go, and that `clear` keeps none.
 
 The tests also compare the map with a plain sorted list, and check the tree's shape as keys come and go. test/large.stet runs a million keys, a tree that's 5,000 nodes deep, and keys with 10 MB of zero bytes.

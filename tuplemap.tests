@@ -1,4 +1,5 @@
 import random { Rng }
+import sim
 import ./model { PlainMap, Row, date }
 
 fn sales() -> TupleMap<Int> {
@@ -66,6 +67,28 @@ test "a map with no parts has room for one key" {
   var map = TupleMap<Text>.new([])
   expect map.put([], "a") is none and map.put([], "b") == "a" and map.size() == 1
   expect map.remove([]) == "b" and map.is_empty()
+}
+
+// Puts 2,000 keys, which take every size of node, and removes them. Each round has keys of its own.
+fn bytes_to_fill_and_empty(edit map: TupleMap<Int>, round: Int) -> Int {
+  first = round * 65_536
+  sim.bytes_allocated(() => {
+    for number in first..first + 2000 { map.put([:int(number)], 0) }
+    for number in first..first + 2000 { map.remove([:int(number)]) }
+  })
+}
+
+test "removed keys' memory is used again, until the map is cleared" {
+  var map = TupleMap<Int>.new([Part { kind: :int }])
+  when_new = bytes_to_fill_and_empty(edit map, 0)
+
+  // From now on, the calls only allocate what they need while they run.
+  when_used = bytes_to_fill_and_empty(edit map, 1)
+  expect when_used < when_new
+  for round in 2..6 { expect bytes_to_fill_and_empty(edit map, round) == when_used }
+
+  map.clear()
+  expect bytes_to_fill_and_empty(edit map, 6) == when_new
 }
 
 fn values(take scan: Scan<Int>) -> List<Int> { (take scan).map(entry => entry.value) }

@@ -39,6 +39,9 @@ pub fn Pool.add(edit self, take item: T) -> Size {
 
   claim @size() == (old self).size() + 1
 
+  // It only makes a new place if all the others are in use.
+  claim @items.size == max(old @items.size, @size())
+
   if @vacant.pop() is some(index) {
     @items[index] = item
     @is_used = proof_only(@is_used.with_item_at(index, true))
@@ -59,7 +62,7 @@ internal fn Pool.release(edit self, index: Size) {
     other == index or identical(@get(other), (old self).get(other))
   }
 
-  claim @size() == (old self).size() - 1
+  claim @size() == (old self).size() - 1 and @items.size == old @items.size
 
   @vacant.push(index)
   @is_used = proof_only(@is_used.with_item_at(index, false))
