@@ -86,7 +86,7 @@ And of the map, after any series of calls:
 - **Nodes.** A node changes size at exactly the numbers above, and keeps all of its children when it does. None is ever below the threshold for its size, so none is empty. Every node can be reached from the root and has a key below it, so a map with no keys has no nodes. `node_counts` counts each node once, under its own size.
 - **Reuse.** A removed key or node gives up its place, and the map only makes a new place when all those of its kind are in use.
 - **Refusals.** Each call that takes fields fails exactly when they don't match the parts, and then leaves the map as it was. Its `Mismatch` has the true numbers of parts and fields, or else the first field that's of the wrong kind.
-- **No crashes.** Lookups, `put`, `remove`, starting a scan and each step of one always finish, and never panic. So none of the checks that they still make at run time can fail.
+- **No crashes.** Every call of the map's, each step of a scan, and encoding a key always finish, and never panic. So none of the checks that they still make at run time can fail.
 
 The claims are beside each call in tuplemap.stet, in the words that tuplemap_rules.stet and keys_order.stet define. proved.stet has those about several calls, and tree/nodes.stet those about sizes. The tree's proofs start from tree/shape.stet.
 

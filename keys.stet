@@ -51,6 +51,8 @@ pub fn encode(parts: [Part], key: [Field]) -> List<u8> fails Mismatch {
   claim succeeds == is_key(parts, key)
   claim if succeeds { result == key_bytes(parts, key) }
   claim if fails mismatch { mismatch.explains_key(parts, key) }
+  claim never panics
+  claim terminates
 
   if key.size < parts.size { fail :wrong_count(parts.size, key.size) }
   encode_leading(parts, key)
@@ -62,6 +64,8 @@ pub fn encode_leading(parts: [Part], fields: [Field]) -> List<u8> fails Mismatch
   claim succeeds == is_leading(parts, fields)
   claim if succeeds { result == key_bytes(parts, fields) }
   claim if fails mismatch { mismatch.explains_leading(parts, fields) }
+  claim never panics
+  claim terminates
 
   if fields.size > parts.size { fail :wrong_count(parts.size, fields.size) }
 

@@ -26,6 +26,8 @@ pub type TupleMap<V: Owned> { pub readonly parts: List<Part>, tree: Tree<V> }
 pub fn TupleMap.new(take parts: List<Part>) -> TupleMap<V> {
   claim result.parts == parts and result.size() == 0
   claim every key: List<Field> { result.value_of(key) is none }
+  claim never panics
+  claim terminates
 
   TupleMap { parts, tree: Tree() }
 }
@@ -33,6 +35,8 @@ pub fn TupleMap.new(take parts: List<Part>) -> TupleMap<V> {
 // The number of keys.
 pub fn TupleMap.size(self) -> Size {
   claim (result == 0) == every key: List<Field> { @value_of(key) is none }
+  claim never panics
+  claim terminates
 
   proof @tree.is_bare_without_keys()
   prove every key: List<Field> {
@@ -44,6 +48,8 @@ pub fn TupleMap.size(self) -> Size {
 
 pub fn TupleMap.is_empty(self) -> Bool {
   claim result == every key: List<Field> { @value_of(key) is none }
+  claim never panics
+  claim terminates
 
   @size() == 0
 }
@@ -108,6 +114,8 @@ pub fn TupleMap.remove(edit self, key: [Field]) -> ignorable V? fails Mismatch {
 pub fn TupleMap.clear(edit self) {
   claim @parts == old @parts and @size() == 0
   claim every key: List<Field> { @value_of(key) is none }
+  claim never panics
+  claim terminates
 
   @tree = Tree()
 }
@@ -116,6 +124,8 @@ pub fn TupleMap.clear(edit self) {
 pub fn TupleMap.node_counts(self) -> NodeCounts {
   claim @tree.has_nodes(result)
   claim if @size() == 0 { result == NodeCounts {} }
+  claim never panics
+  claim terminates
 
   proof @tree.counts_every_node()
   proof @tree.is_bare_without_keys()

@@ -34,8 +34,17 @@ pub fn Tree.size(self) -> Size { @leaves.size() }
 pub fn Tree.node_counts(self) -> NodeCounts { @trunk.nodes.counts() }
 
 pub fn Tree.get(self, key: [u8]) -> edit V? {
+  if @find(key) is some(link) { @leaf(link).value } else { none }
+}
+
+// This is apart from `get`, since a function that lends a place can't have claims.
+fn Tree.find(self, key: [u8]) -> Link? {
+  claim result == @trunk.shape.leaf_for(key)
+  claim never panics
+  claim terminates
+
   link = @trunk.search(key).link
-  if @is_leaf_for(link, key) { @leaf(link).value } else { none }
+  if @is_leaf_for(link, key) { link } else { none }
 }
 
 // Returns the value that the key had before, if it had one. It panics if one key is the start of
