@@ -99,4 +99,4 @@ The claims are beside each call in tuplemap.stet, in the words that tuplemap_rul
 - The text that a `Mismatch` prints.
 - How much memory is allocated: that a map stops growing while keys come and go, and that `clear` keeps none.
 
-The tests also compare the map with a plain sorted list, and check the tree's shape as keys come and go. test/large.stet runs a million keys, a tree that's 5,000 nodes deep, and keys with 10 MB of zero bytes.
+The tests also compare the map with a plain sorted list, and check the tree's shape as keys come and go. test/large.stet runs a million keys, a tree that's 5,000 nodes deep, and keys with 10 MB of zero bytes. It makes enough short scans to notice if each went through the whole map. test/importer.sh releases and runs the example above, in a project of its own.

@@ -34,6 +34,12 @@ fn check_entries(map: TupleMap<Int>, keys: [List<Field>], present: [Int]) {
   middle = present.size / 2
   rest = map.range(:excluding(keys[present[middle]]), :unbounded)
   check(rest.count() == present.size - middle - 1, "a range has the keys after its start")
+
+  // The claims would let a short scan visit the whole map, and then this would take hours.
+  for at in 1..present.size by 10 {
+    short = map.range(:excluding(keys[present[at - 1]]), :including(keys[present[at]]))
+    check(short.map(entry => entry.value) == [present[at]], "a short range has just its key")
+  }
 }
 
 fn main() {
