@@ -73,6 +73,8 @@ bench/main.stet times keys of a region, a date and a name, in random order. With
 
 A scan is slower than a SortedMap's, mostly because it decodes each key into a new list.
 
+`put` and a scan go down to a neighboring key, so their time depends on the tree's depth, even if your own key is short. A tree is only deep if it has many long keys that each part from the rest at a different byte. Beside 5,000 of those, a `put` took about 50,000 ns.
+
 ## What's proved
 For every list of parts, and every key that matches it:
 - Keys' bytes sort exactly as the keys do part by part, including negative numbers, descending parts and zero bytes in text.
@@ -91,7 +93,8 @@ And of the map, after any series of calls:
 The claims are beside each call in tuplemap.stet, in the words that tuplemap_rules.stet and keys_order.stet define. proved.stet has those about several calls, and tree/nodes.stet those about sizes. The tree's proofs start from tree/shape.stet.
 
 ### Where the proofs stop
-- Stet proves generic code for one type at a time. The proofs about keys and nodes involve no values, and so hold for every map. The rest are checked for three types of value: Int, Text, and an optional record with a text, floats and a Map in it. The code is the same for any other, and never looks inside a value.
+- Stet proves generic code for one type at a time. The proofs about keys and nodes involve no values, and so hold for every map. The rest are checked for three types of value: Int, Text, and an optional record with a text, floats and a Map in it. The code is the same for any other, and never looks inside a value. A claim on a function of yours that calls the map is proved for your own type, which adds about 20 seconds to a first release.
+- A module that says `must not panic` can't use the map, since its release is refused for the checks that the map still makes at run time. Write `claim never panics` on your function instead, which Stet can prove. `must only panic explicitly` works too.
 - They suppose that memory doesn't run out, and say nothing about speed.
 - Every NaN counts as the same key, so a NaN comes back as a NaN, but perhaps with other bits.
 
