@@ -147,8 +147,9 @@ pub fn decode(parts: [Part], bytes: [u8]) -> List<Field>? {
   var key = List<Field>(), rest = bytes
   key.reserve_exact(parts.size)
   for position, part in parts {
-    invariant key.size == position and is_leading(parts, key)
+    // The fields so far stand for just the bytes that have been read.
     invariant key_bytes(parts, key) + rest == bytes
+    invariant key.size == position and is_leading(parts, key)
     invariant every original: List<Field> {
       if is_key(parts, original) and bytes == key_bytes(parts, original) {
         identical(key, original[..position])

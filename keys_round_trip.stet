@@ -99,5 +99,4 @@ proof fn field_was_written(part: Part, field: Field, input: [u8]) {
 
   escaping_undoes_unescaping(plain)
   if written.size <= plain.size { big_endian_order(plain[..written.size], written) }
-  prove if is_found { plain.starts_with(written) }
 }

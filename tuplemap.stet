@@ -39,9 +39,6 @@ pub fn TupleMap.size(self) -> Size {
   claim terminates
 
   proof @tree.is_bare_without_keys()
-  prove every key: List<Field> {
-    @value_of(key) is none or any bytes: List<u8> { @tree.value_of(bytes) is not none }
-  }
 
   @tree.size()
 }

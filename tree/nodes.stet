@@ -139,7 +139,6 @@ proof fn one_link_for_each_use(links: [Link], target: Target, is_used: [Bool]) {
   claim links.count(link => link.target() == target) == is_used.count(each => each)
 
   if links.last() is some(last) {
-    prove links.has(last)
     rest = if last.target() == target { is_used.with_item_at(last.index(), false) } else { is_used }
     one_link_for_each_use(links[..links.size - 1], target, rest)
   } else {
