@@ -42,6 +42,19 @@ pub spec fn is_first_after(found: Branch?, children: [Link], gap: Int) -> Bool {
     }
 }
 
+// The same for the branch with the highest byte before the gap.
+pub spec fn is_last_before(found: Branch?, children: [Link], gap: Int) -> Bool {
+  children.size == 256
+    and gap <= 256
+    and if found is some(branch) {
+      branch.byte < gap
+        and children[branch.byte] == branch.child
+        and every byte in Int(branch.byte) + 1..gap { children[byte] == no_link }
+    } else {
+      every byte in 0..gap { children[byte] == no_link }
+    }
+}
+
 pub spec fn is_only_child(child: Link, children: [Link]) -> Bool {
   child != no_link and any byte in 0..children.size {
     children[byte] == child

@@ -6,7 +6,8 @@
 // A node never leaves its range of children. `add` and `remove` return false instead, and the
 // caller then builds a node of another size.
 import ./children {
-  are_branches_of, child_count, is_ascending, is_first_after, one_branch_for_each_child,
+  are_branches_of, child_count, is_ascending, is_first_after, is_last_before,
+  one_branch_for_each_child,
 }
 import ./link { Branch, Gap, Link, no_link }
 
@@ -90,6 +91,14 @@ pub fn SortedNode.branch_after(self, gap: Gap) -> Branch? {
 
   at = @count_before(gap)
   if at < @count { Branch { byte: @bytes[at], child: @children[at] } } else { none }
+}
+
+// Returns the branch with the highest byte before the gap.
+pub fn SortedNode.branch_before(self, gap: Gap) -> Branch? {
+  claim is_last_before(result, @by_byte(), gap)
+
+  at = @count_before(gap) - 1
+  if at >= 0 { Branch { byte: @bytes[at], child: @children[at] } } else { none }
 }
 
 pub fn SortedNode.unordered_children(self) -> [Link] { @children[..@count] }
@@ -244,6 +253,13 @@ pub fn Node48.branch_after(self, gap: Gap) -> Branch? {
   Branch { byte, child: @child(byte) }
 }
 
+pub fn Node48.branch_before(self, gap: Gap) -> Branch? {
+  claim is_last_before(result, @by_byte(), gap)
+
+  byte = u8(try @slots[..gap].find_last_where(slot => slot != 0))
+  Branch { byte, child: @child(byte) }
+}
+
 pub fn Node48.unordered_children(self) -> [Link] { @children[..@count] }
 
 internal fn Node48.replace(edit self, branch: Branch) {
@@ -332,6 +348,13 @@ pub fn Node256.branch_after(self, gap: Gap) -> Branch? {
   claim is_first_after(result, @by_byte(), gap)
 
   byte = u8(gap + try @children[gap..].find_where(child => child != no_link))
+  Branch { byte, child: @children[byte] }
+}
+
+pub fn Node256.branch_before(self, gap: Gap) -> Branch? {
+  claim is_last_before(result, @by_byte(), gap)
+
+  byte = u8(try @children[..gap].find_last_where(child => child != no_link))
   Branch { byte, child: @children[byte] }
 }
 

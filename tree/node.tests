@@ -32,6 +32,7 @@ test "a Node256 has room for every byte" {
   for byte in 0..256 by 2 { expect node.add(branch(u8(byte))) }
   expect node.count == 256
   for byte in 0..256 { expect node.branch_after(byte) == branch(u8(byte)) }
+  for byte in 0..256 { expect node.branch_before(byte + 1) == branch(u8(byte)) }
 }
 
 test "a full node refuses another child" {

@@ -1,6 +1,6 @@
 // All of a tree's nodes. This is where a node changes size as it gains and loses children.
 import ./children {
-  View, are_branches_of, child_count, is_ascending, is_first_after, is_only_child,
+  View, are_branches_of, child_count, is_ascending, is_first_after, is_last_before, is_only_child,
   one_branch_for_each_child, branches_decide_children,
 }
 import ./link { Branch, Gap, Link, Target, no_link }
@@ -206,6 +206,21 @@ internal fn Nodes.branch_after(self, node: Link, gap: Gap) -> Branch? {
     :node16 => @node16.at(node.index()).branch_after(gap)
     :node48 => @node48.at(node.index()).branch_after(gap)
     :node256 => @node256.at(node.index()).branch_after(gap)
+    :nothing | :leaf => not_a_node()
+  }
+}
+
+// Returns the branch with the highest byte before the gap.
+internal fn Nodes.branch_before(self, node: Link, gap: Gap) -> Branch? {
+  proved require @view(node) is not none
+
+  claim @view(node) is some(view) and is_last_before(result, view.children, gap)
+
+  match node.target() {
+    :node4 => @node4.at(node.index()).branch_before(gap)
+    :node16 => @node16.at(node.index()).branch_before(gap)
+    :node48 => @node48.at(node.index()).branch_before(gap)
+    :node256 => @node256.at(node.index()).branch_before(gap)
     :nothing | :leaf => not_a_node()
   }
 }

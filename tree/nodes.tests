@@ -39,6 +39,13 @@ fn expect_children(nodes: Nodes, node: Link, children: [Link]) {
     expect nodes.child(node, byte) == children[byte]
     expect nodes.branch_after(node, gap) == next
   }
+
+  var previous: Branch? = none
+  expect nodes.branch_before(node, 0) is none
+  for byte, child in children {
+    if child != no_link { previous = Branch { byte: u8(byte), child } }
+    expect nodes.branch_before(node, byte + 1) == previous
+  }
 }
 
 test "a node keeps its children through every size" (seed: Int) {
