@@ -19,6 +19,9 @@ pub type Field = keys.Field
 pub type Mismatch = keys.Mismatch
 pub type NodeCounts = nodes.NodeCounts
 
+// A scan runs `:forwards`, in the map's order, or gives the same entries `:backwards`.
+pub type Direction = tree.Direction
+
 pub type TupleMap<V: Owned> { pub readonly parts: List<Part>, tree: Tree<V> }
   claim has_encoded_keys(@tree, @parts)
 
@@ -135,14 +138,14 @@ pub type Bound = unbounded | including(List<Field>) | excluding(List<Field>)
 
 pub data Entry<V: Owned> { key: List<Field>, value: read V }
 
-// Gives entries in the map's order, and finds each one only when it's asked for. It borrows the
-// map, so the map can't change while the scan is in use.
+// Gives entries in the map's order or its reverse, and finds each one only when it's asked for. It
+// borrows the map, so the map can't change while the scan is in use.
 pub type Scan<V: Owned> { parts: [Part], walk: Walk<V> }
   claim has_encoded_keys(@walk.tree, @parts)
 
 pub Scan<V> is Iterator {
   fn next(edit self) -> Entry<V>? {
-    claim @is_of_same_map(old self)
+    claim @is_of_same_map(old self) and @direction() == (old self).direction()
 
     // It gives the first key that's left, with its value, and ends only when no key is left.
     claim if result is some(entry) {
@@ -150,7 +153,7 @@ pub Scan<V> is Iterator {
         and identical(@value_of(entry.key), some(entry.value))
         and every key: List<Field> {
           @will_give(key) == ((old self).will_give(key) and not identical(key, entry.key))
-            and (not @will_give(key) or comes_before(@parts, entry.key, key))
+            and (not @will_give(key) or comes_sooner(@parts, entry.key, key, @direction()))
         }
     } else {
       every key: List<Field> { not (old self).will_give(key) and not @will_give(key) }
@@ -168,24 +171,25 @@ pub Scan<V> is Iterator {
 }
 
 // Scans the whole map.
-pub fn TupleMap.entries(self) -> Scan<V> {
-  claim result.is_of(self)
+pub fn TupleMap.entries(self, direction: Direction = :forwards) -> Scan<V> {
+  claim result.is_of(self) and result.direction() == direction
   claim every key: List<Field> { result.will_give(key) == (@value_of(key) is not none) }
   claim never panics
   claim terminates
 
-  @scan(Cut { prefix: [], side: :before }, Cut { prefix: [], side: :after })
+  @scan(Cut { prefix: [], side: :before }, Cut { prefix: [], side: :after }, direction)
 }
 
 // Scans the keys whose leading fields equal these. A field is matched whole, so "east" doesn't
 // match "eastern".
-pub fn TupleMap.starting_with(self, leading: [Field]) -> Scan<V> fails Mismatch {
+pub fn TupleMap.starting_with(self, leading: [Field], direction: Direction = :forwards) -> Scan<V>
+    fails Mismatch {
   from self
 
   claim succeeds == is_leading(@parts, leading)
   claim if fails mismatch { mismatch.explains_leading(@parts, leading) }
   claim if succeeds {
-    result.is_of(self) and every key: List<Field> {
+    result.is_of(self) and result.direction() == direction and every key: List<Field> {
       result.will_give(key)
         == (@value_of(key) is not none and identical(key[..leading.size], leading))
     }
@@ -196,12 +200,14 @@ pub fn TupleMap.starting_with(self, leading: [Field]) -> Scan<V> fails Mismatch 
 
   prefix = keys.encode_leading(@parts, leading)
   proof cuts_fall_between_keys(@parts, leading)
-  @scan(Cut { prefix, side: :before }, Cut { prefix, side: :after })
+  @scan(Cut { prefix, side: :before }, Cut { prefix, side: :after }, direction)
 }
 
 // Scans from one bound to another, in the map's order. So on a descending part, `start` has the
-// greater value. If `end` comes before `start`, there are no entries.
-pub fn TupleMap.range(self, start: Bound, end: Bound) -> Scan<V> fails Mismatch {
+// greater value. If `end` comes before `start`, there are no entries. A backwards scan takes the
+// same bounds, and so begins at `end`.
+pub fn TupleMap.range(self, start: Bound, end: Bound, direction: Direction = :forwards) -> Scan<V>
+    fails Mismatch {
   from self
 
   claim succeeds == (start.suits(@parts) and end.suits(@parts))
@@ -210,7 +216,7 @@ pub fn TupleMap.range(self, start: Bound, end: Bound) -> Scan<V> fails Mismatch 
   }
 
   claim if succeeds {
-    result.is_of(self) and every key: List<Field> {
+    result.is_of(self) and result.direction() == direction and every key: List<Field> {
       result.will_give(key) == (@value_of(key) is not none and is_within(@parts, key, start, end))
     }
   }
@@ -230,7 +236,7 @@ pub fn TupleMap.range(self, start: Bound, end: Bound) -> Scan<V> fails Mismatch 
     :excluding(fields) => @cut(fields, :before)
   }
 
-  @scan(first, last)
+  @scan(first, last, direction)
 }
 
 fn TupleMap.cut(self, leading: [Field], side: Side) -> Cut {
@@ -254,8 +260,9 @@ fn TupleMap.cut(self, leading: [Field], side: Side) -> Cut {
   Cut { prefix: keys.encode_leading(@parts, leading), side }
 }
 
-fn TupleMap.scan(self, start: Cut, take end: Cut) -> Scan<V> {
+fn TupleMap.scan(self, take first: Cut, take last: Cut, direction: Direction) -> Scan<V> {
   from self
 
-  Scan { parts: @parts, walk: @tree.walk(start, end) }
+  (start, end) = if direction is :forwards { (first, last) } else { (last, first) }
+  Scan { parts: @parts, walk: @tree.walk(start, end, direction) }
 }

@@ -119,6 +119,40 @@ test "a range's bounds are in the map's order" {
   expect values(map.range(:including(older), :including(newer))) == []
 }
 
+fn visit(region: Str, day: Int, name: Str) -> List<Field> {
+  [:text(region), january(day), :text(name)]
+}
+
+fn january(day: Int) -> Field { date("2027-01-{day.zero_pad(2)}") }
+
+// A map whose keys have the values 1, 2 and so on.
+fn numbered(parts: [Part], listed: [List<Field>]) -> TupleMap<Int> {
+  var map = TupleMap<Int>.new(parts)
+  for at, key in listed { map.put(key, at + 1) }
+  map
+}
+
+fn visits() -> TupleMap<Int> {
+  numbered(sales().parts, [
+    visit("east", 3, "Ann"),
+    visit("east", 2, "Bo"),
+    visit("east", 2, "Cy"),
+    visit("east", 1, "Ann"),
+    visit("eastern", 2, "Ann"),
+    visit("west", 3, "Bo"),
+    visit("west", 1, "Cy"),
+  ])
+}
+
+test "a backwards scan takes the same fields and bounds" {
+  map = visits()
+  expect values(map.entries(:backwards)) == [7, 6, 5, 4, 3, 2, 1]
+  expect values(map.starting_with([:text("east")], :backwards)) == [4, 3, 2, 1]
+
+  start = Bound.including([:text("east"), january(2)])
+  expect values(map.range(start, :excluding([:text("west")]), :backwards)) == [5, 4, 3, 2]
+}
+
 test "a scan whose fields don't match the parts is refused" {
   map = sales()
   expect map.starting_with([:int(1)]) fails :wrong_kind(0, :text, :int)
@@ -183,12 +217,14 @@ test "it behaves like a list that's sorted part by part" (parts: FewParts, seed:
         leading = random_leading(edit rng, parts)
         rows = plain.rows.filter(row => model.compare(parts, row.key, leading) == 0)
         expect_rows(map.starting_with(leading), rows)
+        expect_rows(map.starting_with(leading, :backwards), rows.reversed())
       }
       2 => {
         start = random_bound(edit rng, parts)
         end = random_bound(edit rng, parts)
         rows = plain.rows.filter(row => is_between(parts, row.key, start, end))
         expect_rows(map.range(start, end), rows)
+        expect_rows(map.range(start, end, :backwards), rows.reversed())
       }
       3 => if edit map.get(key) is some(value) {
         value = -step
@@ -204,4 +240,5 @@ test "it behaves like a list that's sorted part by part" (parts: FewParts, seed:
   }
 
   expect_rows(map.entries(), plain.rows)
+  expect_rows(map.entries(:backwards), plain.rows.reversed())
 }

@@ -27,6 +27,13 @@ pub spec fn Scan.will_give(self, key: [Field]) -> Bool {
   is_key(@parts, key) and @walk.will_give(key_bytes(@parts, key))
 }
 
+pub spec fn Scan.direction(self) -> Direction { @walk.direction }
+
+// Whether a scan in this direction comes to `a` before `b`.
+pub spec fn comes_sooner(parts: [Part], a: [Field], b: [Field], direction: Direction) -> Bool {
+  if direction is :forwards { comes_before(parts, a, b) } else { comes_before(parts, b, a) }
+}
+
 // The value that the scan's map has under a key, if any.
 pub spec fn Scan.value_of(self, key: [Field]) -> V? {
   if is_key(@parts, key) { @walk.tree.value_of(key_bytes(@parts, key)) } else { none }

@@ -9,7 +9,7 @@
 // test/importer.sh checks that.
 part contents, walk, walk_order
 
-import ./children { is_first_after }
+import ./children { is_first_after, is_last_before }
 import ./link { Branch, Gap, Link, no_link }
 import ./nodes { NodeCounts, every_node_fits_its_size }
 import ./pool { Pool }

@@ -158,6 +158,7 @@ test "a walk gives the keys between its cuts, in order" (seed: Int, spread: Spre
     expected = keys.filter(key => is_beyond(key, start) and not is_beyond(key, end))
     expect tree.walk(start, end).map(item => copy item.key) == expected
     expect tree.walk(start, end).all(item => model.get(item.key) == item.value)
+    expect tree.walk(end, start, :backwards).map(item => copy item.key) == expected.reversed()
   }
 }
 
@@ -165,5 +166,9 @@ test "a walk that has ended stays ended" {
   var tree = Tree<Int>.new()
   for key in ["a", "b", "c"] { _ = tree.put(key, 0) }
   var walk = tree.walk(Cut { prefix: [], side: :before }, Cut { prefix: ['a'], side: :after })
+  expect walk.next() is not none and walk.next() is none and walk.next() is none
+
+  walk =
+    tree.walk(Cut { prefix: [], side: :after }, Cut { prefix: ['b'], side: :after }, :backwards)
   expect walk.next() is not none and walk.next() is none and walk.next() is none
 }

@@ -1,10 +1,37 @@
-// Visiting a tree's keys in order, between two cuts.
+// Visiting a tree's keys in order or in reverse, between two cuts.
 part of tree
 
 // A place in the order of keys: just before all that start with the prefix, or just after them. So
 // with no prefix, it's the very start or the very end.
 pub data Cut { prefix: List<u8>, side: Side }
 pub type Side = before | after
+
+pub type Direction = forwards | backwards
+
+// A walk comes to a prefix's keys from their near side, and leaves them by the far one.
+pub fn near_side(direction: Direction) -> Side {
+  if direction is :forwards { :before } else { :after }
+}
+
+pub fn far_side(direction: Direction) -> Side {
+  if direction is :forwards { :after } else { :before }
+}
+
+// The gap that a walk is at when it enters a node.
+fn first_gap(direction: Direction) -> Gap {
+  if direction is :forwards { 0 } else { 256 }
+}
+
+// The gap that a walk is at when it has just passed this byte.
+fn gap_beyond(byte: u8, direction: Direction) -> Gap {
+  if direction is :forwards { Int(byte) + 1 } else { byte }
+}
+
+fn Cut.is_behind(self, key: [u8], direction: Direction) -> Bool {
+  claim result == is_beyond(key, @prefix, @side, direction)
+
+  @is_before(key) == (direction is :forwards)
+}
 
 fn Cut.is_before(self, key: [u8]) -> Bool {
   claim result == is_past(key, @prefix, @side)
@@ -18,40 +45,46 @@ pub data Item<V: Owned> { key: [u8], value: read V }
 // from the deepest up.
 pub type Walk<V: Owned> {
   pub readonly tree: read Tree<V>,
+  pub readonly direction: Direction,
   pending: Link,
   path: List<Step>,
   end: Cut,
 }
-  claim is_trail(@tree.trunk.shape, @path, @pending)
+  claim is_trail(@tree.trunk.shape, @direction, @path, @pending)
 
 // Whether this key is one of those that the walk has still to give.
 pub spec fn Walk.will_give(self, key: [u8]) -> Bool {
-  @tree.value_of(key) is not none and @has_ahead(key) and not is_past(key, @end.prefix, @end.side)
+  @tree.value_of(key) is not none
+    and @has_ahead(key)
+    and not is_beyond(key, @end.prefix, @end.side, @direction)
 }
 
 spec fn Walk.has_ahead(self, key: [u8]) -> Bool {
-  is_ahead(@tree.trunk.shape, @path, @pending, key)
+  is_ahead(@tree.trunk.shape, @direction, @path, @pending, key)
 }
 
-// A node whose branches after the gap haven't been visited.
+// A node whose branches beyond the gap haven't been visited.
 data Step { node: Link, gap: Gap }
 
-pub fn Tree.walk(self, start: Cut, take end: Cut) -> Walk<V> {
+// Walks from one cut to the other, so going backwards, `start` is the later one.
+pub fn Tree.walk(self, start: Cut, take end: Cut, direction: Direction = :forwards) -> Walk<V> {
   from self
 
-  claim identical(result.tree, self)
+  claim identical(result.tree, self) and result.direction == direction
   claim every key: List<u8> {
     result.will_give(key)
       == (@value_of(key) is not none
-        and is_past(key, start.prefix, start.side)
-        and not is_past(key, end.prefix, end.side))
+        and is_beyond(key, start.prefix, start.side, direction)
+        and not is_beyond(key, end.prefix, end.side, direction))
   }
 
   claim never panics
   claim terminates
 
   var path = List<Step>()
-  if @trunk.root == no_link { return Walk { tree: self, pending: no_link, path, end } }
+  if @trunk.root == no_link {
+    return Walk { tree: self, direction, pending: no_link, path, end }
+  }
 
   nearest_leaf = @trunk.nearest_leaf(start.prefix)
   nearest = @leaf(nearest_leaf).key.bytes()
@@ -60,39 +93,39 @@ pub fn Tree.walk(self, start: Cut, take end: Cut) -> Walk<V> {
   // Follow the prefix for as long as some key does.
   var link = @trunk.root
   while link.is_node() and @trunk.nodes.depth(link) <= shared {
-    invariant is_trail(@trunk.shape, path, link)
-      and is_search(@trunk.shape, path, link, start.prefix, nearest_leaf)
+    invariant is_trail(@trunk.shape, direction, path, link)
+      and is_search(@trunk.shape, direction, path, link, start.prefix, nearest_leaf)
     decreases @trunk.shape.steps_left(link)
 
     byte = start.prefix.get(@trunk.nodes.depth(link)) else break
     proof @trunk.shape.following_misses_nothing(link, start.prefix)
-    path.push(Step { node: link, gap: Int(byte) + 1 })
+    path.push(Step { node: link, gap: gap_beyond(byte, direction) })
     link = @trunk.nodes.child(link, byte)
   }
 
   // Any keys below the link are all on the same side of the cut as the nearest one.
-  pending = if start.is_before(nearest) { link } else { no_link }
+  pending = if start.is_behind(nearest, direction) { link } else { no_link }
   prove every leaf: Link {
     if @trunk.shape.has_leaf(leaf) {
-      is_ahead(@trunk.shape, path, pending, @trunk.shape.prefix(leaf))
-        == is_past(@trunk.shape.prefix(leaf), start.prefix, start.side)
+      is_ahead(@trunk.shape, direction, path, pending, @trunk.shape.prefix(leaf))
+        == is_beyond(@trunk.shape.prefix(leaf), start.prefix, start.side, direction)
     }
   } by {
-    search_stops_at_the_cut(@trunk.shape, path, link, start, nearest_leaf, shared, leaf)
+    search_stops_at_the_cut(@trunk.shape, direction, path, link, start, nearest_leaf, shared, leaf)
   }
 
-  Walk { tree: self, pending, path, end }
+  Walk { tree: self, direction, pending, path, end }
 }
 
 pub Walk<V> is Iterator {
   fn next(edit self) -> Item<V>? {
-    claim identical(@tree, old @tree)
+    claim identical(@tree, old @tree) and @direction == old @direction
     claim if result is some(item) {
       (old self).will_give(item.key)
         and identical(@tree.value_of(item.key), some(item.value))
         and every key: List<u8> {
           @will_give(key) == ((old self).will_give(key) and key != item.key)
-            and (not @will_give(key) or item.key.less(key))
+            and (not @will_give(key) or is_sooner(item.key, key, @direction))
         }
     } else {
       every key: List<u8> { not (old self).will_give(key) and not @will_give(key) }
@@ -104,11 +137,14 @@ pub Walk<V> is Iterator {
     proof @tree.trunk.shape.keys_have_one_leaf()
     link = try @next_leaf()
     leaf = @tree.leaf(link)
-    if @end.is_before(leaf.key.bytes()) {
+    if @end.is_behind(leaf.key.bytes(), @direction) {
       prove every key: List<u8> {
-        if not key.less(leaf.key.bytes()) { is_past(key, @end.prefix, @end.side) }
+        if not is_sooner(key, leaf.key.bytes(), @direction) {
+          is_beyond(key, @end.prefix, @end.side, @direction)
+        }
       } by {
         later_keys_are_past_too(leaf.key.bytes(), key, @end.prefix, @end.side)
+        later_keys_are_past_too(key, leaf.key.bytes(), @end.prefix, @end.side)
       }
 
       @path.clear()
@@ -122,14 +158,15 @@ pub Walk<V> is Iterator {
 fn Walk.next_leaf(edit self) -> Link? {
   spec shape = old @tree.trunk.shape
 
-  claim identical(@tree, old @tree) and @end == old @end and @pending == no_link
+  claim identical(@tree, old @tree) and @direction == old @direction and @end == old @end
+  claim @pending == no_link
   claim if result is some(link) { shape.has_leaf(link) } else { @path.size == 0 }
   claim every leaf: Link {
     if shape.has_leaf(leaf) {
       key = shape.prefix(leaf)
       if result is some(link) {
-        (old self).has_ahead(key) == not key.less(shape.prefix(link))
-          and @has_ahead(key) == shape.prefix(link).less(key)
+        (old self).has_ahead(key) == not is_sooner(key, shape.prefix(link), @direction)
+          and @has_ahead(key) == is_sooner(shape.prefix(link), key, @direction)
       } else {
         not (old self).has_ahead(key)
       }
@@ -141,10 +178,11 @@ fn Walk.next_leaf(edit self) -> Link? {
 
   var link = replace(edit @pending, no_link)
   while link.target() is not :leaf {
-    invariant is_trail(shape, @path, link)
+    invariant is_trail(shape, @direction, @path, link)
     invariant every leaf: Link {
       if shape.has_leaf(leaf) {
-        is_ahead(shape, @path, link, shape.prefix(leaf)) == (old self).has_ahead(shape.prefix(leaf))
+        is_ahead(shape, @direction, @path, link, shape.prefix(leaf))
+          == (old self).has_ahead(shape.prefix(leaf))
       }
     }
 
@@ -152,36 +190,40 @@ fn Walk.next_leaf(edit self) -> Link? {
 
     if link.is_node() {
       proof every_node_fits_its_size(@tree.trunk.nodes, link)
-      @path.push(Step { node: link, gap: 0 })
+      @path.push(Step { node: link, gap: first_gap(@direction) })
       @tree.prefetch_children(link)
     }
 
     // Entering a node passes no key, and nor does either move below.
     prove every leaf: Link {
       if shape.has_leaf(leaf) {
-        is_ahead(shape, @path, no_link, shape.prefix(leaf))
+        is_ahead(shape, @direction, @path, no_link, shape.prefix(leaf))
           == (old self).has_ahead(shape.prefix(leaf))
       }
     }
 
     edit step = try @path.last()
-    found = @tree.trunk.nodes.branch_after(step.node, step.gap)
-    proof next_branch_skips_nothing(shape, step.node, step.gap, found)
+    found = match @direction {
+      :forwards => @tree.trunk.nodes.branch_after(step.node, step.gap)
+      :backwards => @tree.trunk.nodes.branch_before(step.node, step.gap)
+    }
+
+    proof next_branch_skips_nothing(shape, @direction, step.node, step.gap, found)
     if found is some(branch) {
-      step.gap = Int(branch.byte) + 1
+      step.gap = gap_beyond(branch.byte, @direction)
       link = branch.child
     } else {
       spec finished = step.node
       @path.pop()
 
       // The walk is now just past the node that it has left.
-      prove is_trail(shape, @path, finished)
-      proof trail_is_past_its_end(shape, @path, finished)
+      prove is_trail(shape, @direction, @path, finished)
+      proof trail_is_past_its_end(shape, @direction, @path, finished)
       link = no_link
     }
   }
 
-  proof trail_is_past_its_end(shape, @path, link)
+  proof trail_is_past_its_end(shape, @direction, @path, link)
   proof leaf_is_its_own_cut(shape, link)
   link
 }

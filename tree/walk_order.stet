@@ -7,6 +7,16 @@ pub spec fn is_past(key: [u8], prefix: [u8], side: Side) -> Bool {
   if begins(key, prefix) { side is :before } else { prefix.less(key) }
 }
 
+// Whether a walk in this direction comes to the cut before the key.
+pub spec fn is_beyond(key: [u8], prefix: [u8], side: Side, direction: Direction) -> Bool {
+  is_past(key, prefix, side) == (direction is :forwards)
+}
+
+// Whether a walk in this direction comes to `a` before `b`.
+pub spec fn is_sooner(a: [u8], b: [u8], direction: Direction) -> Bool {
+  if direction is :forwards { a.less(b) } else { b.less(a) }
+}
+
 // Whether a key comes after a gap in the node that has this prefix.
 spec fn is_past_gap(key: [u8], prefix: [u8], gap: Int) -> Bool {
   if begins(key, prefix) {
@@ -17,26 +27,45 @@ spec fn is_past_gap(key: [u8], prefix: [u8], gap: Int) -> Bool {
 }
 
 // Whether a key is under the pending link, or comes later than all that's been visited.
-spec fn is_ahead(shape: Shape, path: [Step], pending: Link, key: [u8]) -> Bool {
-  if pending != no_link { return is_past(key, shape.prefix(pending), :before) }
-  path.last() is some(step) and is_past_gap(key, shape.prefix(step.node), step.gap)
+spec fn is_ahead(
+  shape: Shape,
+  direction: Direction,
+  path: [Step],
+  pending: Link,
+  key: [u8],
+) -> Bool {
+  if pending != no_link {
+    return is_beyond(key, shape.prefix(pending), near_side(direction), direction)
+  }
+
+  path.last() is some(step)
+    and is_past_gap(key, shape.prefix(step.node), step.gap) == (direction is :forwards)
 }
 
-// The link that the first `count` steps lead to. A step has just taken the byte before its gap.
-spec fn link_after(shape: Shape, path: [Step], count: Int) -> Link {
+// The byte that a step has just taken, if any.
+spec fn Step.taken(self, direction: Direction) -> u8? {
+  if @gap == first_gap(direction) { return none }
+  some(u8(if direction is :forwards { @gap - 1 } else { @gap }))
+}
+
+// The link that the first `count` steps lead to.
+spec fn link_after(shape: Shape, direction: Direction, path: [Step], count: Int) -> Link {
   if count == 0 { return shape.root }
-  if path.get(count - 1) is some(step) and step.gap > 0 {
-    shape.child(step.node, u8(step.gap - 1))
+  if path.get(count - 1) is some(step) and step.taken(direction) is some(byte) {
+    shape.child(step.node, byte)
   } else {
     no_link
   }
 }
 
 // Whether the steps lead down from the root, and end at the pending link if there is one.
-spec fn is_trail(shape: Shape, path: [Step], pending: Link) -> Bool {
-  (pending == no_link or (shape.has(pending) and pending == link_after(shape, path, path.size)))
+spec fn is_trail(shape: Shape, direction: Direction, path: [Step], pending: Link) -> Bool {
+  (pending == no_link
+      or (shape.has(pending) and pending == link_after(shape, direction, path, path.size)))
     and every at, step in path {
-      shape.has(step.node) and step.node.is_node() and step.node == link_after(shape, path, at)
+      shape.has(step.node)
+        and step.node.is_node()
+        and step.node == link_after(shape, direction, path, at)
     }
 }
 
@@ -56,19 +85,26 @@ proof fn child_is_between_gaps(shape: Shape, node: Link, byte: u8, leaf: Link) {
 }
 
 // Going on to a node's next branch, or past its end if it has no more, passes no key.
-proof fn next_branch_skips_nothing(shape: Shape, node: Link, gap: Int, found: Branch?) {
-  require shape.is_valid(),
-    shape.has(node),
-    node.is_node(),
-    is_first_after(found, shape.children(node), gap)
+proof fn next_branch_skips_nothing(
+  shape: Shape,
+  direction: Direction,
+  node: Link,
+  gap: Int,
+  found: Branch?,
+) {
+  require shape.is_valid(), shape.has(node), node.is_node()
+  require match direction {
+    :forwards => is_first_after(found, shape.children(node), gap)
+    :backwards => is_last_before(found, shape.children(node), gap)
+  }
 
   claim every leaf: Link {
     if shape.has_leaf(leaf) {
       is_past_gap(shape.prefix(leaf), shape.prefix(node), gap)
         == if found is some(branch) {
-          is_past(shape.prefix(leaf), shape.prefix(branch.child), :before)
+          is_past(shape.prefix(leaf), shape.prefix(branch.child), near_side(direction))
         } else {
-          is_past(shape.prefix(leaf), shape.prefix(node), :after)
+          is_past(shape.prefix(leaf), shape.prefix(node), far_side(direction))
         }
     }
   } by {
@@ -77,17 +113,17 @@ proof fn next_branch_skips_nothing(shape: Shape, node: Link, gap: Int, found: Br
 }
 
 // What's ahead of a trail with nothing pending is what comes after the link that it ends at.
-proof fn trail_is_past_its_end(shape: Shape, path: [Step], link: Link) {
-  require shape.is_valid(), link != no_link, is_trail(shape, path, link)
+proof fn trail_is_past_its_end(shape: Shape, direction: Direction, path: [Step], link: Link) {
+  require shape.is_valid(), link != no_link, is_trail(shape, direction, path, link)
 
   claim every leaf: Link {
     if shape.has_leaf(leaf) {
-      is_ahead(shape, path, no_link, shape.prefix(leaf))
-        == is_past(shape.prefix(leaf), shape.prefix(link), :after)
+      is_ahead(shape, direction, path, no_link, shape.prefix(leaf))
+        == is_beyond(shape.prefix(leaf), shape.prefix(link), far_side(direction), direction)
     }
   } by {
-    if path.last() is some(step) {
-      child_is_between_gaps(shape, step.node, u8(step.gap - 1), leaf)
+    if path.last() is some(step) and step.taken(direction) is some(byte) {
+      child_is_between_gaps(shape, step.node, byte, leaf)
     }
   }
 }
@@ -112,6 +148,7 @@ proof fn later_keys_are_past_too(key: [u8], later: [u8], prefix: [u8], side: Sid
 // A search for a cut stops where the cut's prefix leaves the tree, or ends.
 proof fn search_stops_at_the_cut(
   shape: Shape,
+  direction: Direction,
   path: [Step],
   link: Link,
   cut: Cut,
@@ -120,23 +157,29 @@ proof fn search_stops_at_the_cut(
   leaf: Link,
 ) {
   spec parent = path.last()?.node else no_link
-  spec pending = if is_past(shape.prefix(nearest), cut.prefix, cut.side) { link } else { no_link }
+  spec pending = if is_beyond(shape.prefix(nearest), cut.prefix, cut.side, direction) {
+    link
+  } else {
+    no_link
+  }
+
   spec key = shape.prefix(leaf)
 
   require shape.is_valid(),
     shape.has_leaf(leaf),
-    is_trail(shape, path, link),
+    is_trail(shape, direction, path, link),
     shape.is_nearest(nearest, cut.prefix)
   require shared >= 0,
     agree(cut.prefix, shape.prefix(nearest), shared),
     not agree(cut.prefix, shape.prefix(nearest), shared + 1)
-  require is_search(shape, path, link, cut.prefix, nearest)
+  require is_search(shape, direction, path, link, cut.prefix, nearest)
   require not link.is_node() or shape.depth(link) > shared or shape.depth(link) >= cut.prefix.size
 
-  claim is_ahead(shape, path, pending, key) == is_past(key, cut.prefix, cut.side)
+  claim is_ahead(shape, direction, path, pending, key)
+    == is_beyond(key, cut.prefix, cut.side, direction)
 
   shape.following_misses_nothing(parent, cut.prefix)
-  if link != no_link { trail_is_past_its_end(shape, path, link) }
+  if link != no_link { trail_is_past_its_end(shape, direction, path, link) }
   if shape.is_under(leaf, link) {
     // It's on the same side as the nearest key.
     if leaf != nearest and shared < cut.prefix.size {
@@ -152,10 +195,17 @@ proof fn search_stops_at_the_cut(
 }
 
 // Whether a trail has followed this prefix to the link, without losing the nearest leaf.
-spec fn is_search(shape: Shape, path: [Step], link: Link, prefix: [u8], nearest: Link) -> Bool {
+spec fn is_search(
+  shape: Shape,
+  direction: Direction,
+  path: [Step],
+  link: Link,
+  prefix: [u8],
+  nearest: Link,
+) -> Bool {
   if path.last() is some(step) {
     shape.is_on_path(step.node, prefix)
-      and step.gap == (prefix.get(shape.depth(step.node)) else 0) + 1
+      and step.taken(direction) == prefix.get(shape.depth(step.node))
       and link == shape.follow(step.node, prefix)
       and (link == no_link or shape.is_under(nearest, link))
   } else {
