@@ -162,6 +162,34 @@ test "a walk gives the keys between its cuts, in order" (seed: Int, spread: Spre
   }
 }
 
+test "skipping reaches a cut in a few steps, and passes no key beyond it" (
+  seed: Int,
+  spread: Spread,
+) {
+  var rng = random.new(seed), tree = Tree<Int>.new()
+  for value in 0..200 { _ = tree.put(random_key(edit rng, spread), value) }
+
+  for direction in Direction.all {
+    start = Cut { prefix: [], side: near_side(direction) }
+    end = Cut { prefix: [], side: far_side(direction) }
+    for _ in 0..10 {
+      cut = random_cut(edit rng, spread)
+      var walk = tree.walk(start, end, direction), skips = 0, found = List<Int>()
+      while walk.next() is some(item) {
+        if cut.is_behind(item.key, direction) {
+          found.push(item.value)
+        } else {
+          walk.skip_toward(cut, item.key, 0)
+          skips += 1
+        }
+      }
+
+      expect found == tree.walk(cut, end, direction).map(item => copy item.value)
+      expect skips <= min(cut.prefix.size, 8) + 1  // These keys only branch at 8 depths.
+    }
+  }
+}
+
 test "a walk that has ended stays ended" {
   var tree = Tree<Int>.new()
   for key in ["a", "b", "c"] { _ = tree.put(key, 0) }

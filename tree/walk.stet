@@ -228,6 +228,30 @@ fn Walk.next_leaf(edit self) -> Link? {
   link
 }
 
+// Skips keys that start with the same `offset` bytes as the one just given, and whose other bytes
+// haven't reached the cut, as that one's mustn't have.
+//
+// It only climbs the path, so it never costs more than visiting those keys would. That takes it to
+// the branch for the cut's next byte, and some keys under that may still be short of the cut. Each
+// of those starts with more of the cut's prefix, so skipping again gets nearer.
+pub fn Walk.skip_toward(edit self, cut: Cut, given: [u8], offset: Size) {
+  require offset <= given.size
+
+  shared = given[offset..].common_prefix(cut.prefix).size
+  gap = match (cut.prefix.get(shared), @direction) {
+    (some(byte), :forwards) => Int(byte)
+    (some(byte), :backwards) => Int(byte) + 1
+    (none, :forwards) => 256
+    (none, :backwards) => 0
+  }
+
+  depth = offset + shared
+  while @path.last() is some(step) and @tree.trunk.nodes.depth(step.node) > depth { @path.pop() }
+  if edit @path.last() is some(step) and @tree.trunk.nodes.depth(step.node) == depth {
+    step.gap = gap
+  }
+}
+
 // Asks for all of a node's children from memory at once, so that a walk doesn't wait for each in
 // turn.
 fn Tree.prefetch_children(self, node: Link) {
