@@ -84,6 +84,16 @@ pub fn encode_leading(parts: [Part], fields: [Field]) -> List<u8> fails Mismatch
   out
 }
 
+// Returns the bytes of one field, for the part that's at this position in a key.
+internal fn encode_field(part: Part, position: Int, field: Field) -> List<u8> fails Mismatch {
+  if field.kind() != part.kind { fail :wrong_kind(position, part.kind, field.kind()) }
+
+  var out = List<u8>()
+  write_field(edit out, field)
+  if part.order is :descending { invert(edit out) }
+  out
+}
+
 // Flipping this bit of a whole number puts the negative ones first.
 const sign_bit: u64 = 1 << 63
 
@@ -213,6 +223,24 @@ fn read_field(part: Part, input: [u8]) -> (Field, Size)? {
       (bytes, size) = try read_escaped(input, is_inverted)
       (:bytes(bytes), size)
     }
+  }
+}
+
+// Returns the size of the field that the input has to start with, without decoding it.
+internal fn field_size(part: Part, input: [u8]) -> Size {
+  match part.kind {
+    :int | :float => 8
+    :bool => 1
+    :date => 4
+    :text | :bytes => skip_escaped(input, part.order is :descending)
+  }
+}
+
+fn skip_escaped(input: [u8], is_inverted: Bool) -> Size {
+  var at = 0
+  loop {
+    at += input[at..].find_or_end(restored(0, is_inverted)) + 2
+    if restored(input[at - 1], is_inverted) == end_mark { return at }
   }
 }
 

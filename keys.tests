@@ -85,6 +85,17 @@ test "awkward fields decode, whatever comes next to them" {
   }
 }
 
+test "one field is encoded and measured as it is in a key" {
+  part = Part { kind: each(Kind.all), order: each(Order.all) }
+  for a in model.awkward_fields(part.kind) {
+    bytes = encode([part], [a])
+    expect encode_field(part, 0, a) == bytes
+    for b in model.awkward_fields(part.kind) {
+      expect field_size(part, encode([part, part], [a, b])) == bytes.size
+    }
+  }
+}
+
 test "bytes that no key has don't decode" {
   text = [Part { kind: :text }]
   expect decode(text, []) is none

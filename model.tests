@@ -3,6 +3,7 @@
 import random { Rng }
 import time { Date }
 import ./keys { Field, Kind, Part }
+import ./selection { Condition, Limit }
 
 // Compares two keys part by part, as far as the shorter one goes. Returns -1 if `a` comes first, 1
 // if `b` does, and 0 if they tie.
@@ -96,6 +97,47 @@ pub fn awkward_fields(kind: Kind) -> List<Field> {
 // Draws a field for each part. There are few values to choose from, so keys often tie.
 pub fn random_key(edit rng: Rng, parts: [Part]) -> List<Field> {
   parts.map(part => rng.choice(awkward_fields(part.kind)) else panic("every kind has fields"))
+}
+
+pub fn meets_all(key: [Field], conditions: [Condition]) -> Bool {
+  for i, condition in conditions {
+    is_met = match condition {
+      :any => true
+      :one_of(values) => values.any(value => compare_fields(key[i], value) == 0)
+      :between(lower, upper) => is_on_side(key[i], lower, 1) and is_on_side(key[i], upper, -1)
+    }
+
+    if not is_met { return false }
+  }
+
+  true
+}
+
+fn is_on_side(field: Field, limit: Limit, sign: Int) -> Bool {
+  match limit {
+    :unbounded => true
+    :including(value) => compare_fields(field, value) != -sign
+    :excluding(value) => compare_fields(field, value) == sign
+  }
+}
+
+// Draws a condition for each of the first few parts.
+pub fn random_conditions(edit rng: Rng, parts: [Part]) -> List<Condition> {
+  count = rng.below(parts.size + 1)
+  parts[..count].map(part => match rng.below(3) {
+    0 => Condition.any
+    1 => Condition.one_of(List.filled_by(rng.below(10), _ => random_key(edit rng, [part])[0]))
+    else => Condition.between(random_limit(edit rng, part), random_limit(edit rng, part))
+  })
+}
+
+fn random_limit(edit rng: Rng, part: Part) -> Limit {
+  value = random_key(edit rng, [part])[0]
+  match rng.below(3) {
+    0 => :unbounded
+    1 => :including(value)
+    else => :excluding(value)
+  }
 }
 
 // A map that's a sorted list, and is searched from the start.

@@ -9,14 +9,17 @@ pub module
 part tuplemap_rules
 
 import ./keys { bytes_compare_as_fields_do, comes_before, is_key, is_leading, key_bytes }
+import ./selection { Selection }
 import ./tree/nodes
-import ./tree/tree { Cut, Side, Tree, Walk, is_past }
+import ./tree/tree { Cut, Side, Tree, Walk, far_side, is_past, near_side }
 
 pub type Part = keys.Part
 pub type Kind = keys.Kind
 pub type Order = keys.Order
 pub type Field = keys.Field
 pub type Mismatch = keys.Mismatch
+pub type Condition = selection.Condition
+pub type Limit = selection.Limit
 pub type NodeCounts = nodes.NodeCounts
 
 // A scan runs `:forwards`, in the map's order, or gives the same entries `:backwards`.
@@ -140,7 +143,7 @@ pub data Entry<V: Owned> { key: List<Field>, value: read V }
 
 // Gives entries in the map's order or its reverse, and finds each one only when it's asked for. It
 // borrows the map, so the map can't change while the scan is in use.
-pub type Scan<V: Owned> { parts: [Part], walk: Walk<V> }
+pub type Scan<V: Owned> { parts: [Part], walk: Walk<V>, selection: Selection }
   claim has_encoded_keys(@walk.tree, @parts)
 
 pub Scan<V> is Iterator {
@@ -162,7 +165,7 @@ pub Scan<V> is Iterator {
     claim never panics
     claim terminates
 
-    item = try @walk.next()
+    item = try @selection.next_match(@parts, edit @walk)
     key = keys.decode(@parts, item.key) else panic("the tree only has keys that were encoded")
     proof keys_stay_apart(@parts, key)
     proof cuts_fall_between_keys(@parts, key)
@@ -239,6 +242,18 @@ pub fn TupleMap.range(self, start: Bound, end: Bound, direction: Direction = :fo
   @scan(first, last, direction)
 }
 
+// Scans the keys whose every field meets the condition at its position. If there are fewer
+// conditions than parts, the other parts are free.
+pub fn TupleMap.select(self, conditions: [Condition], direction: Direction = :forwards) -> Scan<V>
+    fails Mismatch {
+  from self
+
+  selected = Selection(@parts, conditions)
+  start = Cut { prefix: [], side: near_side(direction) }
+  end = Cut { prefix: [], side: far_side(direction) }
+  Scan { parts: @parts, walk: @tree.walk(start, end, direction), selection: selected }
+}
+
 fn TupleMap.cut(self, leading: [Field], side: Side) -> Cut {
   claim succeeds == is_leading(@parts, leading)
   claim if fails mismatch { mismatch.explains_leading(@parts, leading) }
@@ -264,5 +279,5 @@ fn TupleMap.scan(self, take first: Cut, take last: Cut, direction: Direction) ->
   from self
 
   (start, end) = if direction is :forwards { (first, last) } else { (last, first) }
-  Scan { parts: @parts, walk: @tree.walk(start, end, direction) }
+  Scan { parts: @parts, walk: @tree.walk(start, end, direction), selection: Selection.everything() }
 }

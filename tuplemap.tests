@@ -242,3 +242,101 @@ test "it behaves like a list that's sorted part by part" (parts: FewParts, seed:
   expect_rows(map.entries(), plain.rows)
   expect_rows(map.entries(:backwards), plain.rows.reversed())
 }
+
+fn texts(listed: [Str]) -> Condition { :one_of(listed.map(text => Field.text(text))) }
+
+test "a selection matches a list's values whole, in any order and with repeats" {
+  map = visits()
+  expect values(map.select([:any, :one_of([january(2)])])) == [2, 3, 5]
+  expect values(map.select([:any, :one_of([january(2)])], :backwards)) == [5, 3, 2]
+  expect values(map.select([:any, :any, texts(["Cy", "Ann", "Cy"])])) == [1, 3, 4, 5, 7]
+  expect values(map.select([])) == [1, 2, 3, 4, 5, 6, 7]
+  expect values(map.select([:any, :one_of([])])) == []
+}
+
+test "the lower limit is the lesser value, even on a descending part" {
+  map = visits()
+  recent = Condition.between(:including(january(2)), :unbounded)
+  expect values(map.select([texts(["west", "east"]), recent])) == [1, 2, 3, 6]
+
+  inside = Condition.between(:excluding(january(1)), :excluding(january(3)))
+  expect values(map.select([:any, inside])) == [2, 3, 5]
+
+  crossed = Condition.between(:including(january(3)), :including(january(1)))
+  expect values(map.select([:any, crossed])) == []
+}
+
+test "limits work with zero bytes and the extreme numbers" {
+  greatest = Field.int(Int.max_value())
+  map = numbered(
+    [Part { kind: :text, order: :descending }, Part { kind: :int }],
+    [
+      [:text("ab"), :int(0)],
+      [:text("a\0"), :int(-1)],
+      [:text("a\0"), greatest],
+      [:text("a"), :int(Int.min_value())],
+      [:text("a"), :int(7)],
+      [:text(""), :int(-1)],
+    ],
+  )
+
+  expect values(map.select([:between(:excluding(:text("a")), :excluding(:text("ab")))])) == [2, 3]
+
+  negative = Condition.between(:unbounded, :including(:int(-1)))
+  expect values(map.select([:any, negative])) == [2, 4, 6]
+  expect values(map.select([:any, negative], :backwards)) == [6, 4, 2]
+  expect values(map.select([:any, :between(:including(greatest), :unbounded)])) == [3]
+  expect values(map.select([:any, :between(:excluding(greatest), :unbounded)])) == []
+}
+
+test "conditions put -0.0 before 0.0, and NaN last" {
+  map = numbered(
+    [Part { kind: :bool }, Part { kind: :float, order: :descending }],
+    [
+      [:bool(false), :float(F64.nan())],
+      [:bool(false), :float(0.0)],
+      [:bool(false), :float(-0.0)],
+      [:bool(true), :float(F64.infinity())],
+      [:bool(true), :float(-1.5)],
+    ],
+  )
+
+  zero = Limit.including(:float(0.0))
+  expect values(map.select([:any, :between(zero, :unbounded)])) == [1, 2, 4]
+  expect values(map.select([:any, :between(zero, :including(:float(F64.infinity())))])) == [2, 4]
+  expect values(map.select([:any, :one_of([:float(-0.0), :float(F64.nan())])])) == [1, 3]
+}
+
+test "conditions that don't match the parts are refused, even if nothing could match" {
+  var map = visits()
+  if each(false, true) { map.clear() }
+  expect map.select([:any, :any, :any, :any]) fails :wrong_count(3, 4)
+  expect map.select([:one_of([:int(5)]), :any, :any, :any]) fails :wrong_count(3, 4)
+  expect map.select([:one_of([]), :one_of([january(2), :int(5)])]) fails :wrong_kind(1, :date, :int)
+
+  wrong = Condition.between(:excluding(:bool(true)), :including(:int(5)))
+  expect map.select([:any, wrong, wrong]) fails :wrong_kind(1, :date, :bool)
+  expect map.select([:between(:unbounded, :excluding(:int(5)))]) fails :wrong_kind(0, :text, :int)
+}
+
+fn random_maps(edit rng: Rng, parts: [Part]) -> (TupleMap<Int>, PlainMap) {
+  var map = TupleMap<Int>.new(parts), plain = PlainMap { parts }
+  for value in 0..rng.below(120) {
+    key = model.random_key(edit rng, parts)
+    map.put(key, value)
+    plain.put(key, value)
+  }
+
+  (map, plain)
+}
+
+test "a selection gives what filtering a sorted list does" (parts: FewParts, seed: Int) {
+  var rng = random.new(seed)
+  (map, plain) = random_maps(edit rng, parts)
+  for _ in 0..20 {
+    conditions = model.random_conditions(edit rng, parts)
+    rows = plain.rows.filter(row => model.meets_all(row.key, conditions))
+    expect_rows(map.select(conditions), rows)
+    expect_rows(map.select(conditions, :backwards), rows.reversed())
+  }
+}

@@ -33,7 +33,7 @@ fn Cut.is_behind(self, key: [u8], direction: Direction) -> Bool {
   @is_before(key) == (direction is :forwards)
 }
 
-fn Cut.is_before(self, key: [u8]) -> Bool {
+pub fn Cut.is_before(self, key: [u8]) -> Bool {
   claim result == is_past(key, @prefix, @side)
 
   if key.starts_with(@prefix) { @side is :before } else { @prefix.less(key) }
