@@ -244,12 +244,24 @@ pub fn TupleMap.range(self, start: Bound, end: Bound, direction: Direction = :fo
 
 // Scans the keys whose every field meets the condition at its position. If there are fewer
 // conditions than parts, the other parts are free.
-pub fn TupleMap.select(self, conditions: [Condition], direction: Direction = :forwards) -> Scan<V>
-    fails Mismatch {
+//
+// To get the next page, pass the last key as `after`. The scan then only gives what's beyond that
+// key in its direction. The key needn't be in the map, or meet the conditions.
+pub fn TupleMap.select(
+  self,
+  conditions: [Condition],
+  direction: Direction = :forwards,
+  after: [Field]? = none,
+) -> Scan<V> fails Mismatch {
   from self
 
   selected = Selection(@parts, conditions)
-  start = Cut { prefix: [], side: near_side(direction) }
+  start = if after is some(key) {
+    Cut { prefix: keys.encode(@parts, key), side: far_side(direction) }
+  } else {
+    Cut { prefix: [], side: near_side(direction) }
+  }
+
   end = Cut { prefix: [], side: far_side(direction) }
   Scan { parts: @parts, walk: @tree.walk(start, end, direction), selection: selected }
 }

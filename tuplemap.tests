@@ -340,3 +340,63 @@ test "a selection gives what filtering a sorted list does" (parts: FewParts, see
     expect_rows(map.select(conditions, :backwards), rows.reversed())
   }
 }
+
+test "a selection resumes after any key, in either direction" {
+  var map = visits()
+  conditions = [Condition.any, :any, texts(["Ann", "Cy"])]
+  absent = visit("north", 1, "Zed")
+  expect values(map.select(conditions, after: absent)) == [7]
+  expect values(map.select(conditions, :backwards, after: absent)) == [5, 4, 3, 1]
+
+  last = visit("east", 2, "Cy")
+  if each(false, true) { map.remove(last) }
+  expect values(map.select(conditions, after: last)) == [4, 5, 7]
+  expect values(map.select(conditions, :backwards, after: last)) == [1]
+}
+
+test "a key to resume after is checked, after the conditions" {
+  map = visits()
+  expect map.select([], after: [:text("east")]) fails :wrong_count(3, 1)
+  expect map.select([], after: []) fails :wrong_count(3, 0)
+  expect map.select([:one_of([])], after: [:text("a"), :int(5), :text("b")]) fails :wrong_kind(
+    1,
+    :date,
+    :int,
+  )
+  expect map.select([:one_of([:int(5)])], after: [:text("east")]) fails :wrong_kind(0, :text, :int)
+}
+
+fn joined_pages(
+  map: TupleMap<Int>,
+  conditions: [Condition],
+  direction: Direction,
+  size: Int,
+) -> List<Int> {
+  var joined = List<Int>(), last: List<Field>? = none
+  loop {
+    var page = map.select(conditions, direction, after: last)
+    for _ in 0..size {
+      entry = page.next() else return joined
+      joined.push(entry.value)
+      last = entry.key
+    }
+  }
+}
+
+test "pages join up, and can start anywhere" (parts: FewParts, seed: Int) {
+  var rng = random.new(seed)
+  (map, plain) = random_maps(edit rng, parts)
+  for _ in 0..10 {
+    conditions = model.random_conditions(edit rng, parts)
+    rows = plain.rows.filter(row => model.meets_all(row.key, conditions))
+    size = 1 + rng.below(5)
+    expect joined_pages(map, conditions, :forwards, size) == rows.map(row => row.value)
+    expect joined_pages(map, conditions, :backwards, size) == rows.reversed().map(row => row.value)
+
+    key = model.random_key(edit rng, parts)
+    later = rows.filter(row => model.compare(parts, row.key, key) > 0)
+    earlier = rows.filter(row => model.compare(parts, row.key, key) < 0)
+    expect_rows(map.select(conditions, after: key), later)
+    expect_rows(map.select(conditions, :backwards, after: key), earlier.reversed())
+  }
+}
