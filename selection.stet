@@ -4,7 +4,7 @@
 // far the walk can skip: its first wrong field is also wrong for the keys next to it.
 import ./keys { Field, Mismatch, Part, encode_field }
 import ./spans { Spans }
-import ./tree/tree { Cut, Direction, Item, Side, Walk }
+import ./tree/tree { Cut, Direction, Item, Side, Tree, Walk }
 
 // What a selection asks of one part. A list's values are matched whole, and can be in any order.
 // The lower limit is the lesser value, even on a descending part.
@@ -65,6 +65,35 @@ pub fn Selection.next_match<V: Owned>(self, parts: [Part], edit walk: Walk<V>) -
     miss = @first_miss(parts, item.key, walk.direction) else return item
     walk.skip_toward(miss.cut, item.key, miss.offset)
   }
+}
+
+// A tree can't change during a walk, so keys are copied out before they're removed. Copying just a
+// few at a time needs little memory, and their nodes are still in the cache.
+const batch_size = 64
+
+pub fn Selection.remove_from<V: Owned>(self, parts: [Part], edit tree: Tree<V>) {
+  var start = Cut { prefix: [], side: :before }
+  loop {
+    batch = @batch_after(parts, tree, start)
+    last = batch.last() else return
+    for bytes in batch { _ = tree.remove(bytes) }
+    start = Cut { prefix: last, side: :after }
+  }
+}
+
+fn Selection.batch_after<V: Owned>(
+  self,
+  parts: [Part],
+  tree: Tree<V>,
+  start: Cut,
+) -> List<List<u8>> {
+  var batch = List<List<u8>>(), walk = tree.walk(start, Cut { prefix: [], side: :after })
+  while batch.size < batch_size {
+    item = @next_match(parts, edit walk) else break
+    batch.push(item.key)
+  }
+
+  batch
 }
 
 // Where a field that isn't allowed starts in its key's bytes, and the cut that it's short of.

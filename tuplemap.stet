@@ -113,6 +113,16 @@ pub fn TupleMap.remove(edit self, key: [Field]) -> ignorable V? fails Mismatch {
   @tree.remove(bytes)
 }
 
+// Removes every key that `select` would give for these conditions, and returns how many. The memory
+// is kept for later keys.
+pub fn TupleMap.remove_selected(edit self, conditions: [Condition]) -> ignorable Size
+    fails Mismatch {
+  selected = Selection(@parts, conditions)
+  size_before = @tree.size()
+  selected.remove_from(@parts, edit @tree)
+  size_before - @tree.size()
+}
+
 // Removes every key, and frees their memory.
 pub fn TupleMap.clear(edit self) {
   claim @parts == old @parts and @size() == 0

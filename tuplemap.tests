@@ -400,3 +400,49 @@ test "pages join up, and can start anywhere" (parts: FewParts, seed: Int) {
     expect_rows(map.select(conditions, :backwards, after: key), earlier.reversed())
   }
 }
+
+test "removing by a selection counts its keys, and keeps the others" {
+  var map = visits()
+  old_days = [Condition.any, :between(:unbounded, :excluding(january(2)))]
+  expect map.remove_selected(old_days) == 2 and values(map.entries()) == [1, 2, 3, 5, 6]
+  expect map.remove_selected(old_days) == 0
+  expect map.remove_selected([]) == 5 and map.is_empty() and map.node_counts() == NodeCounts {}
+}
+
+test "removing by a selection shrinks nodes" {
+  var map = numbered([Part { kind: :int }], List.filled_by(256, i => [Field.int(i)].list()))
+  expect map.remove_selected([:between(:including(:int(3)), :unbounded)]) == 253
+  expect map.node_counts() == NodeCounts { node4: 1 } and values(map.entries()) == [1, 2, 3]
+}
+
+test "a refused removal removes nothing" {
+  var map = visits()
+  expect map.remove_selected([:one_of([:text("east"), :int(5)])]) fails :wrong_kind(0, :text, :int)
+  expect map.remove_selected([:any, :any, :any, :any]) fails :wrong_count(3, 4)
+  expect values(map.entries()) == [1, 2, 3, 4, 5, 6, 7]
+}
+
+test "the memory of a selection's removed keys is used again" {
+  var map = TupleMap<Int>.new([Part { kind: :int }])
+  _ = bytes_to_fill_and_empty(edit map, 0)
+  when_used = bytes_to_fill_and_empty(edit map, 1)
+
+  for number in 0..2000 { map.put([:int(number)], 0) }
+  expect map.remove_selected([]) == 2000
+  expect bytes_to_fill_and_empty(edit map, 2) == when_used
+}
+
+test "removing by a selection is like removing each of its keys" (parts: FewParts, seed: Int) {
+  var rng = random.new(seed)
+  (full, plain) = random_maps(edit rng, parts)
+  for _ in 0..5 {
+    conditions = model.random_conditions(edit rng, parts)
+    rows = plain.rows.filter(row => model.meets_all(row.key, conditions))
+    var map = copy full, singly = copy full
+    for row in rows { singly.remove(row.key) }
+
+    expect map.remove_selected(conditions) == rows.size
+    expect_rows(map.entries(), plain.rows.filter(row => not model.meets_all(row.key, conditions)))
+    expect map.size() == singly.size() and map.node_counts() == singly.node_counts()
+  }
+}
