@@ -2,9 +2,9 @@
 //
 // Keys are tested as bytes, so only those that match are decoded. A key that doesn't match says how
 // far the walk can skip: its first wrong field is also wrong for the keys next to it.
+import ./allowed { Allowed, Listed }
 import ./keys { Field, Mismatch, Part, encode_field }
-import ./spans { Spans }
-import ./tree/tree { Cut, Direction, Item, Side, Tree, Walk }
+import ./tree/tree { Cut, Item, Side, Tree, Walk }
 
 // What a selection asks of one part. A list's values are matched whole, and can be in any order.
 // The lower limit is the lesser value, even on a descending part.
@@ -13,30 +13,35 @@ pub type Condition = any | one_of(List<Field>) | between(lower: Limit, upper: Li
 pub type Limit = unbounded | including(Field) | excluding(Field)
 
 // The conditions on some leading parts, as the bytes that each allows.
-pub type Selection { allowed: List<Spans> }
+pub type Selection { parts: [Part], allowed: List<Allowed> }
 
-pub fn Selection.everything() -> Selection { Selection { allowed: [] } }
+pub fn Selection.everything(parts: [Part]) -> Selection { Selection { parts, allowed: [] } }
 
 pub fn Selection.new(parts: [Part], conditions: [Condition]) -> Selection fails Mismatch {
+  from parts
+
   if conditions.size > parts.size { fail :wrong_count(parts.size, conditions.size) }
 
-  var allowed = List<Spans>()
+  var allowed = List<Allowed>()
   for position, condition in conditions {
-    allowed.push(spans_for(parts[position], position, condition))
+    allowed.push(condition.allowed(parts[position], position))
   }
 
-  Selection { allowed }
+  // If any part allows nothing, saying so of the first lets a walk skip the whole map at once.
+  if allowed.any(fields => fields.is_nothing()) { allowed = [:listed(Listed([]))] }
+  Selection { parts, allowed }
 }
 
-fn spans_for(part: Part, position: Int, condition: Condition) -> Spans fails Mismatch {
-  match condition {
-    :any => spans_between(part, position, :unbounded, :unbounded)
-    :one_of(values) => Spans.around(values.map(value => encode_field(part, position, value)))
-    :between(lower, upper) => spans_between(part, position, lower, upper)
+fn Condition.allowed(self, part: Part, position: Int) -> Allowed fails Mismatch {
+  match self {
+    :any => :any
+    :one_of(values) => :listed(Listed(values.map(value => encode_field(part, position, value))))
+    :between(lower, upper) => allowed_between(part, position, lower, upper)
   }
 }
 
-fn spans_between(part: Part, position: Int, lower: Limit, upper: Limit) -> Spans fails Mismatch {
+fn allowed_between(part: Part, position: Int, lower: Limit, upper: Limit) -> Allowed
+    fails Mismatch {
   (below, above) = match part.order {
     :ascending => (Side.before, Side.after)
     :descending => (Side.after, Side.before)
@@ -44,7 +49,7 @@ fn spans_between(part: Part, position: Int, lower: Limit, upper: Limit) -> Spans
 
   low = lower.cut(part, position, below, above)
   high = upper.cut(part, position, above, below)
-  if part.order is :ascending { Spans.between(low, high) } else { Spans.between(high, low) }
+  if part.order is :ascending { :between(low, high) } else { :between(high, low) }
 }
 
 // The values that the limit allows are on the `inner` side of its own.
@@ -57,13 +62,22 @@ fn Limit.cut(self, part: Part, position: Int, outer: Side, inner: Side) -> Cut f
 }
 
 // Takes a walk on to its next key that matches.
-pub fn Selection.next_match<V: Owned>(self, parts: [Part], edit walk: Walk<V>) -> Item<V>? {
+pub fn Selection.next_match<V: Owned>(self, edit walk: Walk<V>) -> Item<V>? {
   from walk
 
+  var misses = 0
   loop {
     item = try walk.next()
-    miss = @first_miss(parts, item.key, walk.direction) else return item
-    walk.skip_toward(miss.cut, item.key, miss.offset)
+    miss = @first_miss(item.key) else return item
+
+    // There may be little to skip, so searching a long list has to wait until misses have cost as
+    // much as it will.
+    if misses + 1 < miss.allowed.target_cost() {
+      misses += 1
+    } else {
+      walk.skip_toward(miss.allowed.target_from(miss.field, walk.direction), item.key, miss.offset)
+      misses = 0
+    }
   }
 }
 
@@ -71,42 +85,36 @@ pub fn Selection.next_match<V: Owned>(self, parts: [Part], edit walk: Walk<V>) -
 // few at a time needs little memory, and their nodes are still in the cache.
 const batch_size = 64
 
-pub fn Selection.remove_from<V: Owned>(self, parts: [Part], edit tree: Tree<V>) {
+pub fn Selection.remove_from<V: Owned>(self, edit tree: Tree<V>) {
   var start = Cut { prefix: [], side: :before }
   loop {
-    batch = @batch_after(parts, tree, start)
+    batch = @batch_after(tree, start)
     last = batch.last() else return
     for bytes in batch { _ = tree.remove(bytes) }
     start = Cut { prefix: last, side: :after }
   }
 }
 
-fn Selection.batch_after<V: Owned>(
-  self,
-  parts: [Part],
-  tree: Tree<V>,
-  start: Cut,
-) -> List<List<u8>> {
+fn Selection.batch_after<V: Owned>(self, tree: Tree<V>, start: Cut) -> List<List<u8>> {
   var batch = List<List<u8>>(), walk = tree.walk(start, Cut { prefix: [], side: :after })
   while batch.size < batch_size {
-    item = @next_match(parts, edit walk) else break
+    item = @next_match(edit walk) else break
     batch.push(item.key)
   }
 
   batch
 }
 
-// Where a field that isn't allowed starts in its key's bytes, and the cut that it's short of.
-data Miss { offset: Size, cut: read Cut }
+// A field that isn't among those allowed, and where it starts in its key's bytes.
+data Miss { field: [u8], offset: Size, allowed: read Allowed }
 
-fn Selection.first_miss(self, parts: [Part], bytes: [u8], direction: Direction) -> Miss? {
-  from self
-
+fn Selection.first_miss(self, bytes: [u8]) -> Miss? {
   var offset = 0
-  for position, spans in @allowed {
+  for position, allowed in @allowed {
     rest = bytes[offset..]
-    if spans.cut_to_reach(rest, direction) is some(cut) { return Miss { offset, cut } }
-    offset += keys.field_size(parts[position], rest)
+    field = rest[..keys.field_size(@parts[position], rest)]
+    if not allowed.has(field) { return Miss { field, offset, allowed } }
+    offset += field.size
   }
 
   none

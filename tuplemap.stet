@@ -119,7 +119,7 @@ pub fn TupleMap.remove_selected(edit self, conditions: [Condition]) -> ignorable
     fails Mismatch {
   selected = Selection(@parts, conditions)
   size_before = @tree.size()
-  selected.remove_from(@parts, edit @tree)
+  selected.remove_from(edit @tree)
   size_before - @tree.size()
 }
 
@@ -175,7 +175,7 @@ pub Scan<V> is Iterator {
     claim never panics
     claim terminates
 
-    item = try @selection.next_match(@parts, edit @walk)
+    item = try @selection.next_match(edit @walk)
     key = keys.decode(@parts, item.key) else panic("the tree only has keys that were encoded")
     proof keys_stay_apart(@parts, key)
     proof cuts_fall_between_keys(@parts, key)
@@ -301,5 +301,9 @@ fn TupleMap.scan(self, take first: Cut, take last: Cut, direction: Direction) ->
   from self
 
   (start, end) = if direction is :forwards { (first, last) } else { (last, first) }
-  Scan { parts: @parts, walk: @tree.walk(start, end, direction), selection: Selection.everything() }
+  Scan {
+    parts: @parts,
+    walk: @tree.walk(start, end, direction),
+    selection: Selection.everything(@parts),
+  }
 }

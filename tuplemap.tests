@@ -266,6 +266,14 @@ test "the lower limit is the lesser value, even on a descending part" {
   expect values(map.select([:any, crossed])) == []
 }
 
+test "equal limits match only if both include their value" {
+  map = visits()
+  (included, excluded) = (Limit.including(january(2)), Limit.excluding(january(2)))
+  expect values(map.select([:any, :between(included, included)])) == [2, 3, 5]
+  expect values(map.select([:any, :between(included, excluded)])) == []
+  expect values(map.select([:any, :between(excluded, each(included, excluded))])) == []
+}
+
 test "limits work with zero bytes and the extreme numbers" {
   greatest = Field.int(Int.max_value())
   map = numbered(

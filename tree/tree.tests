@@ -179,7 +179,7 @@ test "skipping reaches a cut in a few steps, and passes no key beyond it" (
         if cut.is_behind(item.key, direction) {
           found.push(item.value)
         } else {
-          walk.skip_toward(cut, item.key, 0)
+          walk.skip_toward(cut.prefix, item.key, 0)
           skips += 1
         }
       }

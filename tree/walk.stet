@@ -36,7 +36,7 @@ fn Cut.is_behind(self, key: [u8], direction: Direction) -> Bool {
 pub fn Cut.is_before(self, key: [u8]) -> Bool {
   claim result == is_past(key, @prefix, @side)
 
-  if key.starts_with(@prefix) { @side is :before } else { @prefix.less(key) }
+  if @prefix.is_empty() or key.starts_with(@prefix) { @side is :before } else { @prefix.less(key) }
 }
 
 pub data Item<V: Owned> { key: [u8], value: read V }
@@ -228,17 +228,16 @@ fn Walk.next_leaf(edit self) -> Link? {
   link
 }
 
-// Skips keys that start with the same `offset` bytes as the one just given, and whose other bytes
-// haven't reached the cut, as that one's mustn't have.
+// Skips among the keys that start with the same `offset` bytes as the one just given, toward those
+// that go on with `target`. That one mustn't be beyond them, and if it's among them, they're all
+// skipped.
 //
-// It only climbs the path, so it never costs more than visiting those keys would. That takes it to
-// the branch for the cut's next byte, and some keys under that may still be short of the cut. Each
-// of those starts with more of the cut's prefix, so skipping again gets nearer.
-pub fn Walk.skip_toward(edit self, cut: Cut, given: [u8], offset: Size) {
-  require offset <= given.size
-
-  shared = given[offset..].common_prefix(cut.prefix).size
-  gap = match (cut.prefix.get(shared), @direction) {
+// It only climbs the path, so it never costs more than visiting the keys would. That takes it to
+// the branch for the target's next byte, and some keys under that may still be short of the target.
+// Each of those has more of the target's bytes, so skipping again gets nearer.
+pub fn Walk.skip_toward(edit self, target: [u8], given: [u8], offset: Size) {
+  shared = given[offset..].common_prefix(target).size
+  gap = match (target.get(shared), @direction) {
     (some(byte), :forwards) => Int(byte)
     (some(byte), :backwards) => Int(byte) + 1
     (none, :forwards) => 256
