@@ -1,6 +1,7 @@
 // Runs the package on more data than its other tests can: many keys, a deep tree and huge keys.
 import random
-import tuplemap { Field, NodeCounts, Part, TupleMap }
+import time { Date }
+import tuplemap { Condition, Direction, Field, NodeCounts, Part, TupleMap }
 
 fn check(holds: Bool, what: Str) {
   if not holds { panic("it's not true that {what}") }
@@ -19,6 +20,10 @@ fn fill_and_empty(parts: [Part], keys: [List<Field>]) {
   for i in shuffled[..half] { check(map.remove(keys[i]) == i, "a key has its value") }
   check_entries(map, keys, shuffled[half..].sorted())
 
+  var other = copy map
+  check(other.remove_selected([:any]) == map.size(), "a selection removes every key")
+  check(other.is_empty() and other.node_counts() == NodeCounts {}, "it leaves nothing")
+
   for i in shuffled[half..] { check(map.remove(keys[i]) == i, "a key has its value") }
   check(map.is_empty() and map.node_counts() == NodeCounts {}, "nothing remains")
 }
@@ -31,6 +36,12 @@ fn check_entries(map: TupleMap<Int>, keys: [List<Field>], present: [Int]) {
 
   check(scan.next() is none, "the scan has no more")
 
+  backwards = map.entries(:backwards).map(entry => copy entry.value)
+  check(backwards == present.reversed(), "a backwards scan is the reverse")
+
+  firsts = Condition.one_of(present.map(i => copy keys[i][0]))
+  check(map.select([firsts]).count() == present.size, "a list of every first field selects all")
+
   middle = present.size / 2
   rest = map.range(:excluding(keys[present[middle]]), :unbounded)
   check(rest.count() == present.size - middle - 1, "a range has the keys after its start")
@@ -39,10 +50,67 @@ fn check_entries(map: TupleMap<Int>, keys: [List<Field>], present: [Int]) {
   for at in 1..present.size by 10 {
     short = map.range(:excluding(keys[present[at - 1]]), :including(keys[present[at]]))
     check(short.map(entry => entry.value) == [present[at]], "a short range has just its key")
+    previous = map.select([], :backwards, after: keys[present[at]]).first()
+    check(previous?.value == present[at - 1], "a page starts beside the key that it's after")
+  }
+}
+
+fn day(number: Int) -> Field { :date(Date.from_day_number(20_000 + number)) }
+
+// The claims would let a selection visit every key, and then this would take many minutes.
+fn select_from_an_index() {
+  var map = TupleMap<Int>.new([
+    Part { kind: :text },
+    Part { kind: :date, order: :descending },
+    Part { kind: :text },
+  ])
+
+  for i in 0..2_000_000 {
+    map.put([:text("region {i % 20}"), day(i / 2000), :text("name {i / 20 % 100}")], i)
+  }
+
+  for number in 0..1000 by 2 {
+    one_day = [Condition.any, :one_of([day(number)])]
+    found = map.select(one_day).map(entry => copy entry.value)
+    check(found.size == 2000 and found.all(i => i / 2000 == number), "a day has its own keys")
+    check(map.remove_selected(one_day) == 2000, "a day's keys are removed")
+  }
+
+  for round in 0..4000 {
+    gone = day(round * 2 % 1000)
+    listed = Condition.one_of([gone, day(0), day(500), day(998)])
+    for condition in [listed, :between(:including(gone), :including(gone))] {
+      for direction in Direction.all {
+        check(
+          map.select([:any, copy condition], direction).count() == 0,
+          "a removed day has no keys",
+        )
+      }
+
+      check(map.remove_selected([:any, copy condition]) == 0, "a day is only removed once")
+    }
+  }
+
+  check(map.remove_selected([]) == 1_000_000, "the other days remained")
+}
+
+// No two keys have the same first field, so only knowing that nothing can match saves any time.
+fn select_nothing() {
+  var map = TupleMap<Int>.new([Part { kind: :int }, Part { kind: :int }])
+  for i in 0..500_000 { map.put([:int(i), :int(1)], i) }
+
+  for _ in 0..30_000 {
+    crossed = Condition.between(:including(:int(2)), :including(:int(1)))
+    for condition in [crossed, :between(:including(:int(1)), :excluding(:int(1))), :one_of([])] {
+      check(map.select([:any, copy condition]).count() == 0, "nothing matches")
+    }
   }
 }
 
 fn main() {
+  select_from_an_index()
+  select_nothing()
+
   // A million keys, with negative numbers in a descending part.
   var many = List<List<Field>>()
   for region in 0..100 {
