@@ -7,7 +7,7 @@
 // In this folder, a function that has a `proved require` is `internal` and not `pub`. Otherwise
 // every program that imports the package would have to prove the tree again for each release.
 // test/importer.sh checks that.
-part contents, walk, walk_order
+part contents, skip, walk, walk_order
 
 import ./children { is_first_after, is_last_before }
 import ./link { Branch, Gap, Link, no_link }

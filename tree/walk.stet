@@ -122,6 +122,7 @@ pub Walk<V> is Iterator {
     claim identical(@tree, old @tree) and @direction == old @direction
     claim if result is some(item) {
       (old self).will_give(item.key)
+        and @has_just_given(item.key)
         and identical(@tree.value_of(item.key), some(item.value))
         and every key: List<u8> {
           @will_give(key) == ((old self).will_give(key) and key != item.key)
@@ -160,7 +161,12 @@ fn Walk.next_leaf(edit self) -> Link? {
 
   claim identical(@tree, old @tree) and @direction == old @direction and @end == old @end
   claim @pending == no_link
-  claim if result is some(link) { shape.has_leaf(link) } else { @path.size == 0 }
+  claim if result is some(link) {
+    shape.has_leaf(link) and @has_just_given(shape.prefix(link))
+  } else {
+    @path.size == 0
+  }
+
   claim every leaf: Link {
     if shape.has_leaf(leaf) {
       key = shape.prefix(leaf)
@@ -210,6 +216,8 @@ fn Walk.next_leaf(edit self) -> Link? {
 
     proof next_branch_skips_nothing(shape, @direction, step.node, step.gap, found)
     if found is some(branch) {
+      prove branch.child == shape.child(step.node, branch.byte)
+      prove shape.depth(step.node) < shape.depth(branch.child)
       step.gap = gap_beyond(branch.byte, @direction)
       link = branch.child
     } else {
@@ -225,30 +233,8 @@ fn Walk.next_leaf(edit self) -> Link? {
 
   proof trail_is_past_its_end(shape, @direction, @path, link)
   proof leaf_is_its_own_cut(shape, link)
+  proof trail_follows_its_keys(shape, @direction, @path, link, shape.prefix(link))
   link
-}
-
-// Skips among the keys that start with the same `offset` bytes as the one just given, toward those
-// that go on with `target`. That one mustn't be beyond them, and if it's among them, they're all
-// skipped.
-//
-// It only climbs the path, so it never costs more than visiting the keys would. That takes it to
-// the branch for the target's next byte, and some keys under that may still be short of the target.
-// Each of those has more of the target's bytes, so skipping again gets nearer.
-pub fn Walk.skip_toward(edit self, target: [u8], given: [u8], offset: Size) {
-  shared = given[offset..].common_prefix(target).size
-  gap = match (target.get(shared), @direction) {
-    (some(byte), :forwards) => Int(byte)
-    (some(byte), :backwards) => Int(byte) + 1
-    (none, :forwards) => 256
-    (none, :backwards) => 0
-  }
-
-  depth = offset + shared
-  while @path.last() is some(step) and @tree.trunk.nodes.depth(step.node) > depth { @path.pop() }
-  if edit @path.last() is some(step) and @tree.trunk.nodes.depth(step.node) == depth {
-    step.gap = gap
-  }
 }
 
 // Asks for all of a node's children from memory at once, so that a walk doesn't wait for each in

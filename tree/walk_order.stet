@@ -212,3 +212,37 @@ spec fn is_search(
     link == shape.root and shape.is_under(nearest, link)
   }
 }
+
+// How many keys the walk has still to give, which shows that a loop over it ends.
+pub spec fn Walk.keys_left(self) -> Int {
+  opaque
+
+  claim result >= 0
+
+  @tree.trunk.shape.links().count(link => @will_give(@tree.trunk.shape.prefix(link)))
+}
+
+pub proof fn Walk.has_fewer_left(self, before: Walk<V>, given: [u8]) {
+  spec shape = @tree.trunk.shape
+
+  require identical(@tree, before.tree), before.will_give(given), not @will_give(given)
+  require every key: List<u8> { before.will_give(key) or not @will_give(key) }
+
+  claim @keys_left() < before.keys_left()
+
+  fewer_pass(
+    shape.links(),
+    link => @will_give(shape.prefix(link)),
+    link => before.will_give(shape.prefix(link)),
+    shape.leaf_for(given) else no_link,
+  )
+}
+
+proof fn fewer_pass(links: [Link], strict: fn(Link) -> Bool, loose: fn(Link) -> Bool, odd: Link) {
+  require every link in links { loose(link) or not strict(link) }
+  require loose(odd), not strict(odd)
+
+  claim links.count(strict) + Int(links.has(odd)) <= links.count(loose)
+
+  if links.size > 0 { fewer_pass(links[..links.size - 1], strict, loose, odd) }
+}
