@@ -1,60 +1,83 @@
 // The fields that a selection allows for one part, as bytes.
-import ./tree/tree { Cut, Direction }
+part allowed_rules
+
+import ./field_set { FieldSet }
+import ./keys { Part, fields_stay_apart, is_field }
+import ./tree/tree { Cut, Direction, is_past, is_short_of, is_sooner, later_keys_are_past_too }
 
 pub type Allowed = any | between(start: Cut, end: Cut) | listed(Listed)
 
-// A set tests a field several times faster than a search of the list would. Fields of 8 bytes have
-// a set of their own, which needs no pointers, and so has fewer cache misses when it's large.
-pub type Listed { ascending: List<List<u8>>, words: Set<u64>, others: Set<List<u8>> }
+// The set tests a field several times faster than a search of the list would.
+pub type Listed { ascending: List<List<u8>>, set: FieldSet }
+  claim every j in 0..@ascending.size {
+    every i in 0..j { not @ascending[j].less(@ascending[i]) }
+  }
+  claim every field: List<u8> { @set.has(field) == @ascending.has(field) }
 
 pub fn Listed.new(take fields: List<List<u8>>) -> Listed {
-  var words = Set<u64>(), others = Set<List<u8>>()
-  for field in fields {
-    if as_word(field) is some(word) { words.add(word) } else { others.add(field) }
-  }
+  claim every field: List<u8> { result.fields().has(field) == (old fields).has(field) }
+  claim never panics
+  claim terminates
 
   fields.sort()
-  Listed { ascending: fields, words, others }
-}
-
-fn Listed.has(self, field: [u8]) -> Bool {
-  if as_word(field) is some(word) { @words.has(word) } else { @others.has(field) }
-}
-
-fn as_word(field: [u8]) -> u64? {
-  if field.size == 8 { field.be64(0) } else { none }
+  Listed { set: FieldSet.of(fields), ascending: fields }
 }
 
 pub fn Allowed.has(self, field: [u8]) -> Bool {
+  claim result == @holds(field)
+  claim never panics
+  claim terminates
+
   match self {
     :any => true
     :between(start, end) => start.is_before(field) and not end.is_before(field)
-    :listed(listed) => listed.has(field)
+    :listed(listed) => listed.set.has(field)
   }
 }
 
 // Whether it's plain that no field is allowed.
 pub fn Allowed.is_nothing(self) -> Bool {
+  claim if result { @is_plainly_empty() }
+
   match self {
     :any => false
-    :between(start, end) => {
-      if start.prefix.is_empty() or end.prefix.is_empty() { return false }
-      end.prefix.less(start.prefix) or (end.prefix == start.prefix and not @has(start.prefix))
-    }
+    :between(start, end) =>
+      end.is_before(start.prefix) or (start.prefix == end.prefix and start.side is :after)
     :listed(listed) => listed.ascending.is_empty()
   }
 }
 
 // Returns the limit or the listed field that a walk should skip toward, from a field that isn't
 // allowed. It's empty if nothing is allowed from there on.
-pub fn Allowed.target_from(self, field: [u8], direction: Direction) -> [u8] {
+internal fn Allowed.target_from(
+  self,
+  field: [u8],
+  direction: Direction,
+  part: ProofOnly<Part>,
+) -> [u8] {
   from self
+
+  proved require @is_of(part) and is_field(part, field) and not @holds(field)
+
+  claim result.size == 0 or is_field(part, result)
+  claim @is_safe_target(result, field, direction)
+  claim never panics
+  claim terminates
+
+  proof if self is :between(start, end) {
+    cut_splits_the_order(start, field)
+    cut_splits_the_order(end, field)
+  }
 
   match (self, direction) {
     (:any, _) => []
     (:between(start, _), :forwards) => if start.is_before(field) { [] } else { start.prefix }
     (:between(_, end), :backwards) => if end.is_before(field) { end.prefix } else { [] }
     (:listed(listed), _) => {
+      prove every other in listed.ascending { not field.starts_with(other) } by {
+        fields_stay_apart(part, field, other)
+      }
+
       later = listed.ascending.partition_point(other => other.less(field))
       listed.ascending.get(if direction is :forwards { later } else { later - 1 }) else []
     }

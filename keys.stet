@@ -6,7 +6,7 @@
 
 pub module
 
-part keys_format, keys_order, keys_round_trip
+part keys_fields, keys_format, keys_order, keys_round_trip
 
 import time { Date }
 
@@ -86,6 +86,12 @@ pub fn encode_leading(parts: [Part], fields: [Field]) -> List<u8> fails Mismatch
 
 // Returns the bytes of one field, for the part that's at this position in a key.
 internal fn encode_field(part: Part, position: Int, field: Field) -> List<u8> fails Mismatch {
+  claim succeeds == (field.kind() == part.kind)
+  claim if succeeds { result == part_bytes(part, field) and is_field(part, result) }
+  claim if fails mismatch { mismatch == :wrong_kind(position, part.kind, field.kind()) }
+  claim never panics
+  claim terminates
+
   if field.kind() != part.kind { fail :wrong_kind(position, part.kind, field.kind()) }
 
   var out = List<u8>()
@@ -228,6 +234,21 @@ fn read_field(part: Part, input: [u8]) -> (Field, Size)? {
 
 // Returns the size of the field that the input has to start with, without decoding it.
 internal fn field_size(part: Part, input: [u8]) -> Size {
+  proved require any field: Field { starts_with_field(input, part, field) }
+
+  claim result <= input.size and is_field(part, input[..result])
+  claim never panics
+  claim terminates
+
+  spec plain = upright(input, part.order is :descending)
+  prove every field: Field {
+    if part.kind is (:text | :bytes) and starts_with_field(input, part, field) {
+      unescaped(plain) is not none and escaped_size(plain) == part_bytes(part, field).size
+    }
+  } by {
+    field_reads_back(part, field, input)
+  }
+
   match part.kind {
     :int | :float => 8
     :bool => 1
@@ -237,9 +258,22 @@ internal fn field_size(part: Part, input: [u8]) -> Size {
 }
 
 fn skip_escaped(input: [u8], is_inverted: Bool) -> Size {
+  spec plain = upright(input, is_inverted)
+
+  proved require unescaped(plain) is not none
+
+  claim result == escaped_size(plain)
+  claim never panics
+  claim terminates
+
   var at = 0
   loop {
-    at += input[at..].find_or_end(restored(0, is_inverted)) + 2
+    invariant 0 <= at <= input.size and unescaped(plain[at..]) is not none
+    invariant escaped_size(plain) == at + escaped_size(plain[at..])
+
+    run = input[at..].find_or_end(restored(0, is_inverted))
+    proof unescaped_run(plain[at..], run)
+    at += run + 2
     if restored(input[at - 1], is_inverted) == end_mark { return at }
   }
 }

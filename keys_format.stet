@@ -42,7 +42,7 @@ pub spec fn key_bytes(parts: [Part], fields: [Field]) -> [u8] {
   part_bytes(parts[0], fields[0]) + key_bytes(parts[1..], fields[1..])
 }
 
-spec fn part_bytes(part: Part, field: Field) -> [u8] {
+internal spec fn part_bytes(part: Part, field: Field) -> [u8] {
   if part.order is :descending { inverted(field_bytes(field)) } else { field_bytes(field) }
 }
 

@@ -1,7 +1,8 @@
 // Rules about several calls, which this file makes as a caller would. It's only here for its
 // proofs.
+import ./encoded { keys_stay_apart }
 import ./keys { comes_before, is_key }
-import ./tuplemap { Bound, Field, Part, TupleMap, is_within, keys_stay_apart }
+import ./tuplemap { Bound, Field, Part, TupleMap, is_within }
 
 pub data Row<V: Owned> { key: List<Field>, value: V }
 
@@ -85,7 +86,9 @@ fn use_all<V: Owned + Copy>(parts: List<Part>, key: [Field], value: V) -> Bool {
   change_in_place(edit map, key, value)
   _ = (scan_to_the_end(map, :unbounded, :unbounded), map.entries(), map.starting_with(key))
   _ = (look_up(map, key), map.has(key), map.node_counts())
+  _ = map.select([])
   map.remove(key)
+  map.remove_selected([])
   map.clear()
   map.is_empty()
 }

@@ -2,9 +2,18 @@
 //
 // Keys are tested as bytes, so only those that match are decoded. A key that doesn't match says how
 // far the walk can skip: its first wrong field is also wrong for the keys next to it.
+part selection_bytes, selection_rules
+
 import ./allowed { Allowed, Listed }
-import ./keys { Field, Mismatch, Part, encode_field }
-import ./tree/tree { Cut, Item, Side, Tree, Walk }
+import ./encoded { encodings_stay_apart, has_encoded_keys, is_encoded }
+import ./keys {
+  Field, Kind, Mismatch, Part, bytes_compare_as_fields_do, bytes_compare_as_values_do, encode_field,
+  fields_stay_apart, is_field, is_key, is_less, key_bytes, part_bytes, starts_with_field,
+}
+import ./tree/prefixes { agree, alike_sort_together, begins }
+import ./tree/tree {
+  Cut, Direction, Item, Side, Tree, Walk, is_past, is_short_of, is_sooner, may_skip,
+}
 
 // What a selection asks of one part. A list's values are matched whole, and can be in any order.
 // The lower limit is the lesser value, even on a descending part.
@@ -13,35 +22,126 @@ pub type Condition = any | one_of(List<Field>) | between(lower: Limit, upper: Li
 pub type Limit = unbounded | including(Field) | excluding(Field)
 
 // The conditions on some leading parts, as the bytes that each allows.
-pub type Selection { parts: [Part], allowed: List<Allowed> }
+pub type Selection { pub readonly parts: [Part], allowed: List<Allowed> }
+  claim are_of(@allowed, @parts)
 
-pub fn Selection.everything(parts: [Part]) -> Selection { Selection { parts, allowed: [] } }
+pub fn Selection.everything(parts: [Part]) -> Selection {
+  claim result.parts == parts
+  claim every key: List<Field> {
+    if is_key(parts, key) { result.matches(key_bytes(parts, key)) }
+  } by {
+    result.matches_what_it_allows()
+  }
+
+  Selection { parts, allowed: [] }
+}
 
 pub fn Selection.new(parts: [Part], conditions: [Condition]) -> Selection fails Mismatch {
   from parts
+
+  claim succeeds == conditions_suit(parts, conditions)
+  claim if fails mismatch { explains_conditions(mismatch, parts, conditions) }
+  claim if succeeds {
+    result.parts == parts and every key: List<Field> {
+      if is_key(parts, key) {
+        result.matches(key_bytes(parts, key)) == meets_all(key, conditions)
+      }
+    }
+  }
+
+  claim never panics
+  claim terminates
 
   if conditions.size > parts.size { fail :wrong_count(parts.size, conditions.size) }
 
   var allowed = List<Allowed>()
   for position, condition in conditions {
+    invariant allowed.size == position and conditions_suit(parts, conditions[..position])
+    invariant every i in 0..position { stands_for(allowed[i], conditions[i], parts[i]) }
+
     allowed.push(condition.allowed(parts[position], position))
   }
 
+  prove every key: List<Field> {
+    every i in 0..conditions.size {
+      if is_key(parts, key) {
+        allowed[i].holds(part_bytes(parts[i], key[i])) == conditions[i].is_met_by(key[i])
+      }
+    }
+  }
+
+  Selection.allowing(parts, allowed)
+}
+
+fn Selection.allowing(parts: [Part], take allowed: List<Allowed>) -> Selection {
+  proved require are_of(allowed, parts)
+
+  claim result.parts == parts
+  claim every key: List<Field> {
+    if is_key(parts, key) {
+      result.matches(key_bytes(parts, key)) == is_allowed(key, parts, old allowed)
+    }
+  } by {
+    result.matches_what_it_allows()
+  }
+
   // If any part allows nothing, saying so of the first lets a walk skip the whole map at once.
-  if allowed.any(fields => fields.is_nothing()) { allowed = [:listed(Listed([]))] }
+  for position, fields in allowed {
+    if fields.is_nothing() {
+      prove every key: List<Field> {
+        if is_key(parts, key) { not is_allowed(key, parts, allowed) }
+      } by {
+        fields.empty_holds_nothing(part_bytes(parts[position], key[position]))
+      }
+
+      return Selection { parts, allowed: [:listed(Listed([]))] }
+    }
+  }
+
   Selection { parts, allowed }
 }
 
 fn Condition.allowed(self, part: Part, position: Int) -> Allowed fails Mismatch {
+  claim succeeds == (@wrong_kind(part) is none)
+  claim if fails mismatch { blames(mismatch, position, part, @wrong_kind(part)) }
+  claim if succeeds { stands_for(result, self, part) }
+
   match self {
     :any => :any
-    :one_of(values) => :listed(Listed(values.map(value => encode_field(part, position, value))))
+    :one_of(values) => allowed_among(part, position, values)
     :between(lower, upper) => allowed_between(part, position, lower, upper)
   }
 }
 
+fn allowed_among(part: Part, position: Int, values: List<Field>) -> Allowed fails Mismatch {
+  spec condition = Condition.one_of(values)
+
+  claim succeeds == (condition.wrong_kind(part) is none)
+  claim if fails mismatch { blames(mismatch, position, part, condition.wrong_kind(part)) }
+  claim if succeeds { stands_for(result, condition, part) }
+
+  fields = values.map(value => encode_field(part, position, value))
+  prove every field: Field {
+    every value in values {
+      if field.kind() == part.kind {
+        (part_bytes(part, value) == part_bytes(part, field)) == identical(value, field)
+      }
+    }
+  } by {
+    bytes_compare_as_values_do(part, value, field)
+  }
+
+  :listed(Listed(fields))
+}
+
 fn allowed_between(part: Part, position: Int, lower: Limit, upper: Limit) -> Allowed
     fails Mismatch {
+  spec condition = Condition.between(lower, upper)
+
+  claim succeeds == (condition.wrong_kind(part) is none)
+  claim if fails mismatch { blames(mismatch, position, part, condition.wrong_kind(part)) }
+  claim if succeeds { stands_for(result, condition, part) }
+
   (below, above) = match part.order {
     :ascending => (Side.before, Side.after)
     :descending => (Side.after, Side.before)
@@ -54,6 +154,22 @@ fn allowed_between(part: Part, position: Int, lower: Limit, upper: Limit) -> All
 
 // The values that the limit allows are on the `inner` side of its own.
 fn Limit.cut(self, part: Part, position: Int, outer: Side, inner: Side) -> Cut fails Mismatch {
+  claim succeeds == (@wrong_kind(part) is none)
+  claim if fails mismatch { blames(mismatch, position, part, @wrong_kind(part)) }
+  claim if succeeds { result.prefix.size == 0 or is_field(part, result.prefix) }
+  claim every field: Field {
+    if succeeds and outer != inner and field.kind() == part.kind {
+      is_lower = (outer is :before) == (part.order is :ascending)
+      (is_past(part_bytes(part, field), result.prefix, result.side) == (outer is :before))
+        == if is_lower { @is_below(field) } else { @is_above(field) }
+    }
+  } by {
+    if self is (:including(value) | :excluding(value)) {
+      bytes_compare_as_values_do(part, field, value)
+      bytes_compare_as_values_do(part, value, field)
+    }
+  }
+
   match self {
     :unbounded => Cut { prefix: [], side: outer }
     :including(value) => Cut { prefix: encode_field(part, position, value), side: outer }
@@ -62,42 +178,164 @@ fn Limit.cut(self, part: Part, position: Int, outer: Side, inner: Side) -> Cut f
 }
 
 // Takes a walk on to its next key that matches.
-pub fn Selection.next_match<V: Owned>(self, edit walk: Walk<V>) -> Item<V>? {
+internal fn Selection.next_match<V: Owned>(self, edit walk: Walk<V>) -> Item<V>? {
   from walk
+
+  proved require has_encoded_keys(walk.tree, @parts)
+
+  claim identical(walk.tree, old walk.tree) and walk.direction == old walk.direction
+  claim if result is some(item) {
+    (old walk).will_give(item.key)
+      and @matches(item.key)
+      and identical(walk.tree.value_of(item.key), some(item.value))
+      and every key: List<u8> {
+        if @matches(key) {
+          walk.will_give(key) == ((old walk).will_give(key) and key != item.key)
+            and (not walk.will_give(key) or is_sooner(item.key, key, walk.direction))
+        }
+      }
+  } else {
+    every key: List<u8> {
+      if @matches(key) { not (old walk).will_give(key) and not walk.will_give(key) }
+    }
+  }
+
+  claim never panics
+  claim terminates
 
   var misses = 0
   loop {
+    // No match has been passed.
+    invariant identical(walk.tree, old walk.tree) and walk.direction == old walk.direction
+    invariant every key: List<u8> {
+      if @matches(key) { walk.will_give(key) == (old walk).will_give(key) }
+    }
+
+    invariant 0 <= misses < Int.max_value()
+    decreases walk.keys_left()
+
+    spec before = walk
     item = try walk.next()
     miss = @first_miss(item.key) else return item
 
     // There may be little to skip, so searching a long list has to wait until misses have cost as
     // much as it will.
-    if misses + 1 < miss.allowed.target_cost() {
-      misses += 1
-    } else {
-      walk.skip_toward(miss.allowed.target_from(miss.field, walk.direction), item.key, miss.offset)
+    misses += 1
+    if misses >= @allowed[miss.position].target_cost() {
+      walk.skip_toward(
+        @target_for(miss, walk.direction, proof_only(item.key)),
+        item.key,
+        miss.offset,
+      )
       misses = 0
     }
+
+    proof walk.has_fewer_left(before, item.key)
   }
+}
+
+// A field that isn't allowed, with its part's position, and where it starts in its key's bytes.
+data Miss { field: [u8], position: Size, offset: Size }
+
+fn Selection.first_miss(self, bytes: [u8]) -> Miss? {
+  proved require is_encoded(@parts, bytes)
+
+  claim (result is none) == @matches(bytes)
+  claim if result is some(miss) { @is_miss(miss, bytes) }
+  claim never panics
+  claim terminates
+
+  var offset = 0
+  for position, allowed in @allowed {
+    invariant starts_part(@parts, position, bytes, offset)
+    invariant every key: List<Field> {
+      if is_key(@parts, key) and key_bytes(@parts, key) == bytes {
+        every i in 0..position { @allowed[i].holds(part_bytes(@parts[i], key[i])) }
+      }
+    }
+
+    rest = bytes[offset..]
+    prove every key: List<Field> {
+      if is_key(@parts, key) and key_bytes(@parts, key) == bytes {
+        starts_with_field(rest, @parts[position], key[position])
+      }
+    }
+
+    field = rest[..keys.field_size(@parts[position], rest)]
+    proof next_part_starts(@parts, position, bytes, offset, field)
+    if not allowed.has(field) { return Miss { field, position, offset } }
+    offset += field.size
+  }
+
+  none
+}
+
+fn Selection.target_for(self, miss: Miss, direction: Direction, bytes: ProofOnly<[u8]>) -> [u8] {
+  from self
+
+  proved require @is_miss(miss, bytes)
+
+  claim @is_safe_skip(result, bytes, miss.offset, direction) by {
+    @skip_passes_no_match(miss, bytes, result, direction)
+  }
+
+  @allowed[miss.position].target_from(miss.field, direction, proof_only(@parts[miss.position]))
 }
 
 // A tree can't change during a walk, so keys are copied out before they're removed. Copying just a
 // few at a time needs little memory, and their nodes are still in the cache.
 const batch_size = 64
 
-pub fn Selection.remove_from<V: Owned>(self, edit tree: Tree<V>) {
+internal fn Selection.remove_from<V: Owned>(self, edit tree: Tree<V>) {
+  proved require has_encoded_keys(tree, @parts)
+
+  claim @only_loses_matches(old tree, tree)
+  claim every key: List<u8> { not (@matches(key) and tree.has_key(key)) }
+  claim never panics
+  claim terminates
+
   var start = Cut { prefix: [], side: :before }
   loop {
+    invariant @only_loses_matches(old tree, tree)
+    invariant every key: List<u8> {
+      if @matches(key) and tree.has_key(key) { is_past(key, start.prefix, start.side) }
+    }
+
+    decreases tree.size()
+
     batch = @batch_after(tree, start)
     last = batch.last() else return
-    for bytes in batch { _ = tree.remove(bytes) }
+    proof encodings_stay_apart(@parts, last)
+    remove_each(edit tree, batch)
     start = Cut { prefix: last, side: :after }
   }
 }
 
+// Returns the first few keys that match, after the cut.
 fn Selection.batch_after<V: Owned>(self, tree: Tree<V>, start: Cut) -> List<List<u8>> {
+  proved require has_encoded_keys(tree, @parts)
+
+  claim every key in result { @matches(key) and tree.has_key(key) }
+  claim every key: List<u8> {
+    if @matches(key) and tree.has_key(key) and is_past(key, start.prefix, start.side) {
+      result.has(key) or (result.last() is some(last) and last.less(key))
+    }
+  }
+
+  claim never panics
+  claim terminates
+
   var batch = List<List<u8>>(), walk = tree.walk(start, Cut { prefix: [], side: :after })
+  spec whole = walk
   while batch.size < batch_size {
+    invariant identical(walk.tree, tree) and walk.direction is :forwards
+    invariant every key in batch { @matches(key) and tree.has_key(key) }
+    invariant every key: List<u8> {
+      if @matches(key) and whole.will_give(key) and not batch.has(key) {
+        walk.will_give(key) and if batch.last() is some(last) { last.less(key) } else { true }
+      }
+    }
+
     item = @next_match(edit walk) else break
     batch.push(item.key)
   }
@@ -105,17 +343,14 @@ fn Selection.batch_after<V: Owned>(self, tree: Tree<V>, start: Cut) -> List<List
   batch
 }
 
-// A field that isn't among those allowed, and where it starts in its key's bytes.
-data Miss { field: [u8], offset: Size, allowed: read Allowed }
+fn remove_each<V: Owned>(edit tree: Tree<V>, batch: [List<u8>]) {
+  claim lacks_just(tree, old tree, batch)
+  claim never panics
+  claim terminates
 
-fn Selection.first_miss(self, bytes: [u8]) -> Miss? {
-  var offset = 0
-  for position, allowed in @allowed {
-    rest = bytes[offset..]
-    field = rest[..keys.field_size(@parts[position], rest)]
-    if not allowed.has(field) { return Miss { field, offset, allowed } }
-    offset += field.size
+  for at, key in batch {
+    invariant lacks_just(tree, old tree, batch[..at])
+
+    _ = tree.remove(key)
   }
-
-  none
 }

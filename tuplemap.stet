@@ -8,8 +8,9 @@ pub module
 
 part tuplemap_rules
 
+import ./encoded { has_encoded_keys, keys_stay_apart }
 import ./keys { bytes_compare_as_fields_do, comes_before, is_key, is_leading, key_bytes }
-import ./selection { Selection }
+import ./selection { Selection, conditions_suit, explains_conditions, meets_all }
 import ./tree/nodes
 import ./tree/tree { Cut, Side, Tree, Walk, far_side, is_past, near_side }
 
@@ -117,6 +118,26 @@ pub fn TupleMap.remove(edit self, key: [Field]) -> ignorable V? fails Mismatch {
 // is kept for later keys.
 pub fn TupleMap.remove_selected(edit self, conditions: [Condition]) -> ignorable Size
     fails Mismatch {
+  claim succeeds == conditions_suit(@parts, conditions)
+  claim if fails mismatch { explains_conditions(mismatch, @parts, conditions) }
+  claim if fails { identical(self, old self) }
+  claim if succeeds {
+    @parts == old @parts and result == (old self).size() - @size()
+  }
+
+  claim if succeeds {
+    every key: List<Field> {
+      if (old self).selects(key, conditions) {
+        @value_of(key) is none
+      } else {
+        identical(@value_of(key), (old self).value_of(key))
+      }
+    }
+  }
+
+  claim never panics
+  claim terminates
+
   selected = Selection(@parts, conditions)
   size_before = @tree.size()
   selected.remove_from(edit @tree)
@@ -154,7 +175,7 @@ pub data Entry<V: Owned> { key: List<Field>, value: read V }
 // Gives entries in the map's order or its reverse, and finds each one only when it's asked for. It
 // borrows the map, so the map can't change while the scan is in use.
 pub type Scan<V: Owned> { parts: [Part], walk: Walk<V>, selection: Selection }
-  claim has_encoded_keys(@walk.tree, @parts)
+  claim has_encoded_keys(@walk.tree, @parts) and @selection.parts == @parts
 
 pub Scan<V> is Iterator {
   fn next(edit self) -> Entry<V>? {
@@ -265,8 +286,31 @@ pub fn TupleMap.select(
 ) -> Scan<V> fails Mismatch {
   from self
 
+  spec is_suited = conditions_suit(@parts, conditions)
+
+  claim succeeds == (is_suited and if after is some(last) { is_key(@parts, last) } else { true })
+  claim if fails mismatch {
+    if is_suited {
+      after is some(last) and mismatch.explains_key(@parts, last)
+    } else {
+      explains_conditions(mismatch, @parts, conditions)
+    }
+  }
+
+  claim if succeeds {
+    result.is_of(self) and result.direction() == direction and every key: List<Field> {
+      result.will_give(key)
+        == (@selects(key, conditions)
+          and if after is some(last) { comes_sooner(@parts, last, key, direction) } else { true })
+    }
+  }
+
+  claim never panics
+  claim terminates
+
   selected = Selection(@parts, conditions)
   start = if after is some(key) {
+    proof if is_key(@parts, key) { cuts_fall_between_keys(@parts, key) }
     Cut { prefix: keys.encode(@parts, key), side: far_side(direction) }
   } else {
     Cut { prefix: [], side: near_side(direction) }

@@ -22,9 +22,16 @@ pub spec fn TupleMap.keeps_others(self, before: TupleMap<V>, key: [Field]) -> Bo
   }
 }
 
+// Whether the map has this key, and it meets the conditions.
+pub spec fn TupleMap.selects(self, key: [Field], conditions: [Condition]) -> Bool {
+  @value_of(key) is not none and meets_all(key, conditions)
+}
+
 // Whether this key is one of those that the scan has still to give.
 pub spec fn Scan.will_give(self, key: [Field]) -> Bool {
-  is_key(@parts, key) and @walk.will_give(key_bytes(@parts, key))
+  is_key(@parts, key)
+    and @walk.will_give(key_bytes(@parts, key))
+    and @selection.matches(key_bytes(@parts, key))
 }
 
 pub spec fn Scan.direction(self) -> Direction { @walk.direction }
@@ -73,28 +80,6 @@ pub spec fn is_within(parts: [Part], key: [Field], start: Bound, end: Bound) -> 
     :unbounded => true
     :including(fields) => not comes_before(parts, fields, key)
     :excluding(fields) => comes_before(parts, key, fields)
-  }
-}
-
-spec fn has_encoded_keys<V: Owned>(tree: Tree<V>, parts: [Part]) -> Bool {
-  every bytes: List<u8> { not tree.has_key(bytes) or is_encoded(parts, bytes) }
-}
-
-spec fn is_encoded(parts: [Part], bytes: [u8]) -> Bool {
-  any key: List<Field> { is_key(parts, key) and key_bytes(parts, key) == bytes }
-}
-
-internal proof fn keys_stay_apart(parts: [Part], key: [Field]) {
-  require is_key(parts, key)
-
-  claim every other: List<Field> {
-    if is_key(parts, other) and not identical(other, key) {
-      not key_bytes(parts, key).starts_with(key_bytes(parts, other))
-        and not key_bytes(parts, other).starts_with(key_bytes(parts, key))
-    }
-  } by {
-    bytes_compare_as_fields_do(parts, key, other)
-    bytes_compare_as_fields_do(parts, other, key)
   }
 }
 

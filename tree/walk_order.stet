@@ -141,7 +141,7 @@ proof fn leaf_is_its_own_cut(shape: Shape, link: Link) {
   }
 }
 
-proof fn later_keys_are_past_too(key: [u8], later: [u8], prefix: [u8], side: Side) {
+pub proof fn later_keys_are_past_too(key: [u8], later: [u8], prefix: [u8], side: Side) {
   claim if is_past(key, prefix, side) and not later.less(key) { is_past(later, prefix, side) }
 }
 
