@@ -19,4 +19,3 @@ None.
 - A refused `put` doesn't give its value back, so one that can't be copied is dropped.
 - A selection's conditions are checked before the key that it resumes after. Within one condition, a refusal names the kind of the first wrong value in the list, or of the lower limit before the upper.
 - Equal limits match their value if both include it, and otherwise nothing.
-- Selecting and removing skip the stretches of keys that can't match. Where nothing can be skipped, a selection takes at most about twice as long as filtering by hand.

@@ -4,7 +4,7 @@ An ordered map for Stet whose keys have several parts, such as a region, a desce
 Add it to your project with `stet add DIR acme/tuplemap`, where DIR is this folder and `acme` is a scope of your choice.
 
 ```stet
-import acme/tuplemap { Part, TupleMap }
+import acme/tuplemap { Condition, Part, TupleMap }
 
 fn main() {
   // By team, and then by score with the highest first.
@@ -19,6 +19,11 @@ fn main() {
     [_, :int(score)] = entry.key else panic("keys match the parts")
     Console.print("{entry.value} {score}")  // Bo 30, and then Ann -5
   }
+
+  // Any team, and a score of at least 10.
+  high_scores: List<Condition> = [:any, :between(:including(:int(10)), :unbounded)]
+  for entry in players.select(high_scores) { Console.print(entry.value) }  // Cy, and then Bo
+  Console.print("{players.remove_selected(high_scores)} removed")  // 2 removed
 }
 ```
 
@@ -44,16 +49,33 @@ A call fails with a `Mismatch` if it's given the wrong number of fields, or one 
 | `put(key, value)` | Stores a value, and returns the one that it replaces, if any |
 | `get(key)`, `has(key)` | Finds a value, which you can change in place |
 | `remove(key)` | Takes a value out and returns it. The memory is kept for later keys |
+| `remove_selected(conditions)` | Removes every key that `select` would give, as `remove` does, and returns how many |
 | `clear()` | Removes every key, and frees the memory |
 | `size()`, `is_empty()` | Counts the keys |
 | `entries()` | Scans the whole map |
 | `starting_with(leading)` | Scans the keys with these leading fields. A field is matched whole |
 | `range(start, end)` | Scans between two bounds |
+| `select(conditions)` | Scans the keys whose fields all meet their conditions |
 | `node_counts()` | Says how many nodes there are of each size |
 
-A scan is an iterator that gives each decoded `key` and its `value`, in the map's order. The map can't change while one is in use, so to remove what a scan finds, collect its keys first.
+A scan is an iterator that gives each decoded `key` and its `value`, in the map's order. To get the same entries in reverse, add the argument `:backwards`, as in `entries(:backwards)` or `range(start, end, :backwards)`. The map can't change while a scan is in use, so to remove what one finds, use `remove_selected`, or collect its keys first.
 
 A bound is `:including(fields)`, `:excluding(fields)` or `:unbounded`. If it has only some leading fields, it stands for all the keys that start with them. Bounds are in the map's order too, so **on a descending part, `start` has the greater value.** If they're the other way round, the range is empty.
+
+## Selections
+A selection has a `Condition` for each part, in the parts' order. If it has fewer, the other parts are free.
+
+| Condition | The fields that meet it |
+|-|-|
+| `:any` | All |
+| `:one_of(fields)` | Those listed, each matched whole. The list can be in any order, and have repeats. An empty one matches nothing |
+| `:between(lower, upper)` | Those within both limits. A `Limit` is `:including(field)`, `:excluding(field)` or `:unbounded`. Limits that cross match nothing |
+
+Unlike a range's bounds, limits go by the kind's ascending order, so **`lower` is the lesser value, even on a descending part.** Floats are ordered as they are in keys, so a lower limit of 0.0 leaves out -0.0, and with no upper limit it takes in NaN.
+
+To get the next page, pass the last key that you got, as in `select(conditions, after: key)` or `select(conditions, :backwards, after: key)`. That gives just the entries beyond the key, in the scan's direction. The key needn't be in the map or meet the conditions, so the map can change between pages.
+
+Too many conditions, or a value or limit of the wrong kind, is a `Mismatch`, even if nothing could match.
 
 ## Nodes
 | Size | Grows when it would have | Shrinks when it's down to |
@@ -73,6 +95,18 @@ bench/main.stet times keys of a region, a date and a name, in random order. With
 
 A scan is slower than a SortedMap's, mostly because it decodes each key into a new list.
 
+bench/selections.stet times two million keys: 20 regions, 1,000 days and 100 names.
+
+| Job | Time |
+|-|-|
+| One day's 2,000 keys, by filtering `entries()` | 190 ms |
+| The same, by twenty `starting_with` scans | 0.16 ms |
+| The same, by `select`, in either direction | 0.20 ms |
+| Removing them, by `remove_selected` | 0.43 ms |
+| The first entry of a scan or a later page, in either direction | 0.0006 ms or less |
+
+A selection skips the stretches of keys that can't match. Where there are none, it takes from about as long as filtering by hand to about twice as long. Each call sorts its lists, so with a very long list, prefer long pages.
+
 `put` and a scan go down to a neighboring key, so their time depends on the tree's depth, even if your own key is short. A tree is only deep if it has many long keys that each part from the rest at a different byte. Beside 5,000 of those, a `put` took about 50,000 ns.
 
 ## What's proved
@@ -85,12 +119,15 @@ And of the map, after any series of calls:
 - **Lookups.** `get` and `has` find the last value that was put under a key, until it's removed or the map is cleared. `put` and `remove` return the value that the key had. They change no other key, and nor does changing a value in place.
 - **Size.** `size` goes up by one for a new key, and down by one for a removed key. It's 0, and `is_empty` is true, exactly when the map has no keys.
 - **Scans.** `entries`, `starting_with` and `range` give every key within their bounds, once, and no other. The keys come in part-by-part order, each just as it was inserted and with its own value.
+- **Selections.** `select` gives every key that meets all of its conditions, once, and no other, in order and with its own value. Resumed after any key, it gives just those beyond that key. Its pages, joined, give the same as one scan, wherever they end.
+- **Backwards.** Each of the four scans gives exactly the same entries backwards, in reverse.
+- **Removing by a selection.** `remove_selected` removes exactly the keys that `select` would have given, and the others keep their values. It returns what `size` went down by.
 - **Nodes.** A node changes size at exactly the numbers above, and keeps all of its children when it does. None is ever below the threshold for its size, so none is empty. Every node can be reached from the root and has a key below it, so a map with no keys has no nodes. `node_counts` counts each node once, under its own size.
 - **Reuse.** A removed key or node gives up its place, and the map only makes a new place when all those of its kind are in use.
-- **Refusals.** Each call that takes fields fails exactly when they don't match the parts, and then leaves the map as it was. Its `Mismatch` has the true numbers of parts and fields, or else the first field that's of the wrong kind.
+- **Refusals.** Each call that takes fields or conditions fails exactly when they don't match the parts, and then leaves the map as it was. Its `Mismatch` has the true number of parts and of what was given, or else the first part that was given a wrong kind. Conditions are checked before a key to resume after.
 - **No crashes.** Every call of the map's, each step of a scan, and encoding a key always finish, and never panic. So none of the checks that they still make at run time can fail.
 
-The claims are beside each call in tuplemap.stet, in the words that tuplemap_rules.stet and keys_order.stet define. proved.stet has those about several calls, and tree/nodes.stet those about sizes. The tree's proofs start from tree/shape.stet.
+The claims are beside each call in tuplemap.stet, in the words that tuplemap_rules.stet, selection_rules.stet and keys_order.stet define. proved.stet has those about several calls, and tree/nodes.stet those about sizes. The tree's proofs start from tree/shape.stet.
 
 ### Where the proofs stop
 - Stet proves generic code for one type at a time. The proofs about keys and nodes involve no values, and so hold for every map. The rest are checked for three types of value: Int, Text, and an optional record with a text, floats and a Map in it. The code is the same for any other, and never looks inside a value. A claim on a function of yours that calls the map is proved for your own type, which adds about 20 seconds to a first release.
@@ -100,6 +137,7 @@ The claims are beside each call in tuplemap.stet, in the words that tuplemap_rul
 
 ## What's only tested
 - The text that a `Mismatch` prints.
+- That a selection skips anything at all. It's only proved never to skip a match.
 - How much memory is allocated: that a map stops growing while keys come and go, and that `clear` keeps none.
 
-The tests also compare the map with a plain sorted list, and check the tree's shape as keys come and go. test/large.stet runs a million keys, a tree that's 5,000 nodes deep, and keys with 10 MB of zero bytes. It makes enough short scans to notice if each went through the whole map. test/importer.sh releases and runs the example above, in a project of its own.
+The tests also compare the map with a plain sorted list, and check the tree's shape as keys come and go. test/large.stet runs up to two million keys, a tree that's 5,000 nodes deep, and keys with 10 MB of zero bytes. It makes enough short scans, pages and selections to notice if each went through the whole map. test/importer.sh releases and runs the example above, in a project of its own.

@@ -1,8 +1,8 @@
 // An ordered map whose keys have several parts, such as a region, a descending date and a name.
 //
 // Each key becomes bytes that sort as the key does (keys.stet), and those go into an adaptive radix
-// tree (tree/). Any call that's given fields fails with a Mismatch if they don't match the map's
-// parts, and then changes nothing.
+// tree (tree/). Any call that's given fields or conditions fails with a Mismatch if they don't
+// match the map's parts, and then changes nothing.
 
 pub module
 
