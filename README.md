@@ -130,7 +130,7 @@ And of the map, after any series of calls:
 The claims are beside each call in tuplemap.stet, in the words that tuplemap_rules.stet, selection_rules.stet and keys_order.stet define. proved.stet has those about several calls, and tree/nodes.stet those about sizes. The tree's proofs start from tree/shape.stet.
 
 ### Where the proofs stop
-- Stet proves generic code for one type at a time. The proofs about keys and nodes involve no values, and so hold for every map. The rest are checked for three types of value: Int, Text, and an optional record with a text, floats and a Map in it. The code is the same for any other, and never looks inside a value. A claim on a function of yours that calls the map is proved for your own type, which adds about 20 seconds to a first release.
+- Stet proves generic code for one type at a time. The proofs about keys and nodes involve no values, and so hold for every map. The rest are checked for three types of value: Int, Text, and an optional record with a text, floats and a Map in it. The code is the same for any other, and never looks inside a value. A claim on a function of yours that calls the map is proved for your own type, which adds about 20 seconds to a first release, or a minute if it selects and removes.
 - A module that says `must not panic` can't use the map, since its release is refused for the checks that the map still makes at run time. Write `claim never panics` on your function instead, which Stet can prove. `must only panic explicitly` works too.
 - They suppose that memory doesn't run out, and say nothing about speed.
 - Every NaN counts as the same key, so a NaN comes back as a NaN, but perhaps with other bits.

@@ -64,6 +64,7 @@ internal fn Allowed.target_from(
   claim never panics
   claim terminates
 
+  // A walk that has passed a limit never comes back to it.
   proof if self is :between(start, end) {
     cut_splits_the_order(start, field)
     cut_splits_the_order(end, field)

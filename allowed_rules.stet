@@ -58,6 +58,5 @@ proof fn cut_splits_the_order(cut: Cut, field: [u8]) {
     }
   } by {
     later_keys_are_past_too(field, other, cut.prefix, cut.side)
-    later_keys_are_past_too(other, field, cut.prefix, cut.side)
   }
 }

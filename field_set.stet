@@ -9,19 +9,12 @@ pub fn FieldSet.of(fields: [List<u8>]) -> FieldSet {
   claim terminates
 
   var set = FieldSet { words: Set(), others: Set() }
-  for at, field in fields {
-    invariant every other: List<u8> { set.has(other) == fields[..at].has(other) }
-
-    set.add(field)
-  }
-
+  for field in fields { set.add(field) }
   set
 }
 
 fn FieldSet.add(edit self, field: [u8]) {
-  claim every other: List<u8> { @has(other) == (other == field or (old self).has(other)) } by {
-    if other.size == field.size { big_endian_order(other, field) }
-  }
+  claim every other: List<u8> { @has(other) == (other == field or (old self).has(other)) }
 
   if as_word(field) is some(word) { @words.add(word) } else { @others.add(field) }
 }

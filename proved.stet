@@ -143,6 +143,8 @@ proof fn opposite_orders_are_reverses<V: Owned>(
 
   if forwards.first() is some(first) and backwards.last() is some(last) {
     order_is_strict(map.parts, first.key)
+
+    // Each is the least key of its list.
     prove identical(first.key, last.key)
     opposite_orders_are_reverses(map, forwards[1..], backwards[..backwards.size - 1])
   }
@@ -157,6 +159,7 @@ proof fn order_is_strict(parts: [Part], key: [Field]) {
         and comes_sooner(parts, key, other, :backwards))
     }
   } by {
+    // Keys are ordered as their bytes are.
     bytes_compare_as_fields_do(parts, key, other)
   }
 }

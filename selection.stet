@@ -29,8 +29,6 @@ pub fn Selection.everything(parts: [Part]) -> Selection {
   claim result.parts == parts
   claim every key: List<Field> {
     if is_key(parts, key) { result.matches(key_bytes(parts, key)) }
-  } by {
-    result.matches_what_it_allows()
   }
 
   Selection { parts, allowed: [] }
@@ -60,14 +58,6 @@ pub fn Selection.new(parts: [Part], conditions: [Condition]) -> Selection fails 
     invariant every i in 0..position { stands_for(allowed[i], conditions[i], parts[i]) }
 
     allowed.push(condition.allowed(parts[position], position))
-  }
-
-  prove every key: List<Field> {
-    every i in 0..conditions.size {
-      if is_key(parts, key) {
-        allowed[i].holds(part_bytes(parts[i], key[i])) == conditions[i].is_met_by(key[i])
-      }
-    }
   }
 
   Selection.allowing(parts, allowed)
@@ -166,7 +156,6 @@ fn Limit.cut(self, part: Part, position: Int, outer: Side, inner: Side) -> Cut f
   } by {
     if self is (:including(value) | :excluding(value)) {
       bytes_compare_as_values_do(part, field, value)
-      bytes_compare_as_values_do(part, value, field)
     }
   }
 
@@ -211,7 +200,6 @@ internal fn Selection.next_match<V: Owned>(self, edit walk: Walk<V>) -> Item<V>?
       if @matches(key) { walk.will_give(key) == (old walk).will_give(key) }
     }
 
-    invariant 0 <= misses < Int.max_value()
     decreases walk.keys_left()
 
     spec before = walk
@@ -255,12 +243,6 @@ fn Selection.first_miss(self, bytes: [u8]) -> Miss? {
     }
 
     rest = bytes[offset..]
-    prove every key: List<Field> {
-      if is_key(@parts, key) and key_bytes(@parts, key) == bytes {
-        starts_with_field(rest, @parts[position], key[position])
-      }
-    }
-
     field = rest[..keys.field_size(@parts[position], rest)]
     proof next_part_starts(@parts, position, bytes, offset, field)
     if not allowed.has(field) { return Miss { field, position, offset } }

@@ -72,9 +72,6 @@ proof fn next_part_starts(parts: [Part], position: Int, bytes: [u8], offset: Int
     }
   } by {
     own = part_bytes(parts[position], key[position])
-    prove key_bytes(parts, key)[offset..].starts_with(own)
-    prove key_bytes(parts, key)[offset..].starts_with(field)
-    prove is_field(parts[position], own)
     fields_stay_apart(parts[position], own, field)
     fields_stay_apart(parts[position], field, own)
   }
@@ -132,12 +129,8 @@ proof fn Selection.skip_passes_no_match(
     }
   } by {
     field = part_bytes(part, key[miss.position])
-    prove begins(other[miss.offset..], field) and is_field(part, field)
-    prove @allowed[miss.position].holds(field)
     less_past(bytes, other, miss.offset)
-    less_past(other, bytes, miss.offset)
     first_fields_decide(part, rest, miss.field, other[miss.offset..], field)
-    prove is_sooner(miss.field, field, direction)
     prove not is_short_of(field, target, miss.field, direction)
     first_field_decides(part, other[miss.offset..], field, target)
   }
@@ -163,7 +156,6 @@ proof fn first_fields_decide(part: Part, a: [u8], first_a: [u8], b: [u8], first_
   fields_stay_apart(part, first_a, first_b)
   fields_stay_apart(part, first_b, first_a)
   alike_sort_together(first_a, a, first_a.size, first_b)
-  alike_sort_together(first_b, b, first_b.size, a)
 }
 
 // Whether the only change to a tree is that some keys which match have gone.

@@ -39,8 +39,6 @@ fn fork_toward(target: [u8], given: [u8], offset: Size, direction: Direction) ->
 
   claim every key: List<u8> {
     if result.passes(key, given, direction) { may_skip(key, target, given, offset, direction) }
-  } by {
-    first_difference_decides(target, key[offset..], result.depth - offset)
   }
 
   shared = given[offset..].common_prefix(target).size
@@ -51,7 +49,6 @@ fn fork_toward(target: [u8], given: [u8], offset: Size, direction: Direction) ->
     (none, :backwards) => 0
   }
 
-  proof first_difference_decides(target, given[offset..], shared)
   Fork { depth: offset + shared, gap }
 }
 
@@ -83,7 +80,6 @@ fn skip_to_gap(
 
     spec finished = step.node
     path.pop()
-    prove is_trail(shape, direction, path, finished)
     proof trail_is_past_its_end(shape, direction, path, finished)
   }
 
