@@ -185,7 +185,7 @@ test "skipping reaches a cut in a few steps, and passes no key beyond it" (
       }
 
       expect found == tree.walk(cut, end, direction).map(item => copy item.value)
-      expect skips <= min(cut.prefix.size, 8) + 1  // These keys only branch at 8 depths.
+      expect skips <= min(cut.prefix.size, 9) + 1  // These keys branch at 0 to 4, and 43 to 46.
     }
   }
 }
