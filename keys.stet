@@ -232,11 +232,13 @@ fn read_field(part: Part, input: [u8]) -> (Field, Size)? {
   }
 }
 
-// Returns the size of the field that the input has to start with, without decoding it.
-internal fn field_size(part: Part, input: [u8]) -> Size {
-  proved require any field: Field { starts_with_field(input, part, field) }
+// Returns the size of the field that the input starts with, without decoding or checking it. It's
+// none if a text or bytes has no end.
+internal fn field_size(part: Part, input: [u8]) -> Size? {
+  claim if any field: Field { starts_with_field(input, part, field) } {
+    result is some(size) and size <= input.size and is_field(part, input[..size])
+  }
 
-  claim result <= input.size and is_field(part, input[..result])
   claim never panics
   claim terminates
 
@@ -257,24 +259,24 @@ internal fn field_size(part: Part, input: [u8]) -> Size {
   }
 }
 
-fn skip_escaped(input: [u8], is_inverted: Bool) -> Size {
+fn skip_escaped(input: [u8], is_inverted: Bool) -> Size? {
   spec plain = upright(input, is_inverted)
 
-  proved require unescaped(plain) is not none
-
-  claim result == escaped_size(plain)
+  claim if unescaped(plain) is not none { result is some(size) and size == escaped_size(plain) }
   claim never panics
   claim terminates
 
   var at = 0
   loop {
-    invariant 0 <= at <= input.size and unescaped(plain[at..]) is not none
-    invariant escaped_size(plain) == at + escaped_size(plain[at..])
+    invariant 0 <= at <= input.size
+    invariant if unescaped(plain) is not none {
+      unescaped(plain[at..]) is not none and escaped_size(plain) == at + escaped_size(plain[at..])
+    }
 
     run = input[at..].find_or_end(restored(0, is_inverted))
     proof unescaped_run(plain[at..], run)
     at += run + 2
-    if restored(input[at - 1], is_inverted) == end_mark { return at }
+    if restored(try input.get(at - 1), is_inverted) == end_mark { return at }
   }
 }
 

@@ -96,6 +96,9 @@ test "one field is encoded and measured as it is in a key" {
   }
 }
 
+expect field_size(Part { kind: :text }, []) is none
+expect field_size(Part { kind: :text }, ['a', 0]) is none
+
 test "bytes that no key has don't decode" {
   text = [Part { kind: :text }]
   expect decode(text, []) is none

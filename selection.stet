@@ -243,10 +243,11 @@ fn Selection.first_miss(self, bytes: [u8]) -> Miss? {
     }
 
     rest = bytes[offset..]
-    field = rest[..keys.field_size(@parts[position], rest)]
+    size = keys.field_size(@parts[position], rest) else panic("the tree's keys were all encoded")
+    field = rest[..size]
     proof next_part_starts(@parts, position, bytes, offset, field)
     if not allowed.has(field) { return Miss { field, position, offset } }
-    offset += field.size
+    offset += size
   }
 
   none
