@@ -3,6 +3,9 @@
 //
 // No field's bytes are the start of another's of the same kind. So a later part is only compared
 // when the earlier ones are equal, and inverting a field's bytes exactly reverses its order.
+//
+// A text that ignores case is written in small letters, so that later parts decide between "Ann"
+// and "ann". Its own spelling follows the last part, where it only settles what's still a tie.
 
 pub module
 
@@ -13,8 +16,10 @@ import time { Date }
 pub type Kind = int | float | bool | date | text | bytes
 pub type Order = ascending | descending
 
-// Describes one position in a key.
-pub data Part { kind: Kind, order: Order = :ascending }
+// Describes one position in a key. A text that ignores case sorts as if A to Z were a to z, but its
+// spelling is still part of the key.
+pub data Part { kind: Kind, order: Order = :ascending, ignores_case: Bool = false }
+  where kind is :text or not ignores_case
 
 // The value of one part. A key is a list of these, with one for each part.
 pub type Field = int(Int) | float(F64) | bool(Bool) | date(Date) | text(Text) | bytes(List<u8>)
@@ -55,11 +60,17 @@ pub fn encode(parts: [Part], key: [Field]) -> List<u8> fails Mismatch {
   claim terminates
 
   if key.size < parts.size { fail :wrong_count(parts.size, key.size) }
-  encode_leading(parts, key)
+
+  var out = encode_leading(parts, key)
+  for position, part in parts {
+    if part.ignores_case { write_in_order(edit out, part.order, key[position]) }
+  }
+
+  out
 }
 
 // Returns the bytes of a key's first few fields. A whole key's bytes start with these exactly when
-// the key starts with those fields.
+// the key starts with those fields, in any spelling where a part ignores case.
 pub fn encode_leading(parts: [Part], fields: [Field]) -> List<u8> fails Mismatch {
   claim succeeds == is_leading(parts, fields)
   claim if succeeds { result == key_bytes(parts, fields) }
@@ -76,9 +87,7 @@ pub fn encode_leading(parts: [Part], fields: [Field]) -> List<u8> fails Mismatch
     expected = parts[position].kind
     if field.kind() != expected { fail :wrong_kind(position, expected, field.kind()) }
 
-    start = out.size
-    write_field(edit out, field)
-    if parts[position].order is :descending { invert(edit out[start..]) }
+    write_part(edit out, parts[position], field)
   }
 
   out
@@ -95,8 +104,7 @@ internal fn encode_field(part: Part, position: Int, field: Field) -> List<u8> fa
   if field.kind() != part.kind { fail :wrong_kind(position, part.kind, field.kind()) }
 
   var out = List<u8>()
-  write_field(edit out, field)
-  if part.order is :descending { invert(edit out) }
+  write_part(edit out, part, field)
   out
 }
 
@@ -107,6 +115,20 @@ const sign_bit: u64 = 1 << 63
 // is the lower, so that "a" comes before "a\0".
 const end_mark: u8 = 0x00
 const zero_mark: u8 = 0xff
+
+fn write_part(edit out: List<u8>, part: Part, field: Field) {
+  if part.ignores_case and field is :text(text) {
+    write_in_order(edit out, part.order, :text(text.lower_ascii()))
+  } else {
+    write_in_order(edit out, part.order, field)
+  }
+}
+
+fn write_in_order(edit out: List<u8>, order: Order, field: Field) {
+  start = out.size
+  write_field(edit out, field)
+  if order is :descending { invert(edit out[start..]) }
+}
 
 fn write_field(edit out: List<u8>, field: Field) {
   claim out == old out + field_bytes(field)
@@ -179,7 +201,20 @@ pub fn decode(parts: [Part], bytes: [u8]) -> List<Field>? {
     rest = rest[size..]
   }
 
+  for position, part in parts {
+    if part.ignores_case {
+      (spelled, size) = try read_field(part, rest)
+      if not is_spelling_of(spelled, key[position]) { return none }
+      key[position] = spelled
+      rest = rest[size..]
+    }
+  }
+
   if rest.is_empty() { key } else { none }
+}
+
+fn is_spelling_of(spelled: Field, small: Field) -> Bool {
+  spelled is :text(text) and small is :text(expected) and text.lower_ascii() == expected
 }
 
 // Returns the field that the input starts with, and how many bytes it took.

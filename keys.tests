@@ -24,7 +24,7 @@ test "awkward fields sort in their order, or its reverse" {
 }
 
 fn expect_same_order(parts: [Part], a: [Field], b: [Field]) {
-  sign = model.compare(parts, a, b)
+  sign = model.compare_keys(parts, a, b)
   expect (encode(parts, a) < encode(parts, b)) == (sign < 0)
   expect (encode(parts, a) == encode(parts, b)) == (sign == 0)
 }
@@ -117,4 +117,40 @@ test "damaged bytes only decode to a key that has them" (parts: List<Part>, seed
   var bytes = encode(parts, model.random_key(edit rng, parts))
   if not bytes.is_empty() { bytes[rng.below(bytes.size)] = byte }
   if decode(parts, bytes) is some(key) { expect encode(parts, key) == bytes }
+}
+
+fn caseless(order: Order = :ascending) -> Part { Part { kind: :text, order, ignores_case: true } }
+
+test "a text that ignores case is in small letters, and is spelled after the last part" {
+  parts = [caseless(), Part { kind: :bool }]
+  expect encode(parts, [:text("Bo"), :bool(true)]) == ['b', 'o', 0, 0, 1, 'B', 'o', 0, 0]
+  expect encode_leading(parts, [:text("Bo")]) == ['b', 'o', 0, 0]
+  expect encode([caseless(:descending)], [:text("A")]) == [0x9e, 0xff, 0xff, 0xbe, 0xff, 0xff]
+}
+
+test "case only decides between keys that tie in every part, and it's kept" {
+  second = Part { kind: :text, order: each(Order.all), ignores_case: each(false, true) }
+  parts = [caseless(each(Order.all)), second]
+  seconds: List<Field> = [:text("B"), :text("a"), :text("b")]
+  listed = model.mixed_case_texts().flat_map(a => seconds.map(b => [copy a, copy b].list()))
+  for a in listed {
+    expect_round_trip(parts, a)
+    for b in listed { expect_same_order(parts, a, b) }
+  }
+}
+
+test "any texts sort without regard to case, and decode" (a: Text, b: Text, order: Order) {
+  parts = [caseless(order)]
+  expect_round_trip(parts, [:text(a)])
+  expect_same_order(parts, [:text(a)], [:text(b)])
+  expect_same_order(parts, [:text(a)], [:text(a.upper_ascii())])
+}
+
+test "a spelling that's missing, or isn't of its text, doesn't decode" {
+  parts = [caseless()]
+  expect decode(parts, ['a', 0, 0, 'A', 0, 0]) == [:text("A")]
+  expect decode(parts, ['a', 0, 0]) is none
+  expect decode(parts, ['a', 0, 0, 'B', 0, 0]) is none
+  expect decode(parts, ['A', 0, 0, 'A', 0, 0]) is none
+  expect decode(parts, ['a', 0, 0, 'A', 0, 0, 0]) is none
 }

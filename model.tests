@@ -6,10 +6,10 @@ import ./keys { Field, Kind, Part }
 import ./selection { Condition, Limit }
 
 // Compares two keys part by part, as far as the shorter one goes. Returns -1 if `a` comes first, 1
-// if `b` does, and 0 if they tie.
+// if `b` does, and 0 if they tie, as they can when they differ only in case.
 pub fn compare(parts: [Part], a: [Field], b: [Field]) -> Int {
   for i in 0..min(a.size, b.size) {
-    sign = compare_fields(a[i], b[i])
+    sign = compare_in(parts[i], a[i], b[i])
     if sign != 0 {
       return if parts[i].order is :descending { -sign } else { sign }
     }
@@ -18,9 +18,31 @@ pub fn compare(parts: [Part], a: [Field], b: [Field]) -> Int {
   0
 }
 
+// The order of whole keys, in which only the same key ties. Case counts when nothing else does.
+pub fn compare_keys(parts: [Part], a: [Field], b: [Field]) -> Int {
+  sign = compare(parts, a, b)
+  if sign != 0 {
+    sign
+  } else {
+    compare(parts.map(part => Part { ..part, ignores_case: false }), a, b)
+  }
+}
+
 // Unlike `==`, this tells -0.0 from 0.0, and takes a NaN to be itself.
 pub fn is_same_key(a: [Field], b: [Field]) -> Bool {
   a.size == b.size and compare(a.map(field => Part { kind: field.kind() }), a, b) == 0
+}
+
+fn compare_in(part: Part, a: Field, b: Field) -> Int {
+  if part.ignores_case and a is :text(x) and b is :text(y) {
+    compare_values(small_letters(x), small_letters(y))
+  } else {
+    compare_fields(a, b)
+  }
+}
+
+fn small_letters(text: Str) -> List<u8> {
+  text.bytes.map(byte => if byte is 'A'..='Z' { byte - 'A' + 'a' } else { byte })
 }
 
 fn compare_fields(a: Field, b: Field) -> Int {
@@ -92,6 +114,13 @@ pub fn awkward_fields(kind: Kind) -> List<Field> {
       :bytes([255, 255]),
     ]
   }
+}
+
+// Texts that differ only in case, and the characters on each side of A to Z and a to z.
+pub fn mixed_case_texts() -> List<Field> {
+  ["", "@", "[", "`", "A", "a", "A\0", "a\0", "AB", "Ab", "aB", "ab", "Z", "z", "\{", "É", "é"].map(
+    text => Field.text(text)
+  )
 }
 
 // Draws a field for each part. There are few values to choose from, so keys often tie.
