@@ -125,15 +125,19 @@ pub fn mixed_case_texts() -> List<Field> {
 
 // Draws a field for each part. There are few values to choose from, so keys often tie.
 pub fn random_key(edit rng: Rng, parts: [Part]) -> List<Field> {
-  parts.map(part => rng.choice(awkward_fields(part.kind)) else panic("every kind has fields"))
+  parts.map(part => {
+    fields = if part.ignores_case { mixed_case_texts() } else { awkward_fields(part.kind) }
+    rng.choice(fields) else panic("every kind has fields")
+  })
 }
 
-pub fn meets_all(key: [Field], conditions: [Condition]) -> Bool {
+pub fn meets_all(parts: [Part], key: [Field], conditions: [Condition]) -> Bool {
   for i, condition in conditions {
     is_met = match condition {
       :any => true
       :one_of(values) => values.any(value => compare_fields(key[i], value) == 0)
-      :between(lower, upper) => is_on_side(key[i], lower, 1) and is_on_side(key[i], upper, -1)
+      :between(lower, upper) =>
+        is_on_side(parts[i], key[i], lower, 1) and is_on_side(parts[i], key[i], upper, -1)
     }
 
     if not is_met { return false }
@@ -142,11 +146,11 @@ pub fn meets_all(key: [Field], conditions: [Condition]) -> Bool {
   true
 }
 
-fn is_on_side(field: Field, limit: Limit, sign: Int) -> Bool {
+fn is_on_side(part: Part, field: Field, limit: Limit, sign: Int) -> Bool {
   match limit {
     :unbounded => true
-    :including(value) => compare_fields(field, value) != -sign
-    :excluding(value) => compare_fields(field, value) == sign
+    :including(value) => compare_in(part, field, value) != -sign
+    :excluding(value) => compare_in(part, field, value) == sign
   }
 }
 
@@ -174,15 +178,15 @@ pub data PlainMap { parts: List<Part>, rows: List<Row> = [] }
 pub data Row { key: List<Field>, value: Int }
 
 pub fn PlainMap.get(self, key: [Field]) -> Int? {
-  @rows.first_where(row => compare(@parts, row.key, key) == 0)?.value
+  @rows.first_where(row => compare_keys(@parts, row.key, key) == 0)?.value
 }
 
 pub fn PlainMap.remove(edit self, key: [Field]) {
-  @rows.retain(row => compare(@parts, row.key, key) != 0)
+  @rows.retain(row => compare_keys(@parts, row.key, key) != 0)
 }
 
 pub fn PlainMap.put(edit self, key: [Field], value: Int) {
   @remove(key)
-  at = @rows.count(row => compare(@parts, row.key, key) < 0)
+  at = @rows.count(row => compare_keys(@parts, row.key, key) < 0)
   @rows.insert(at, Row { key: copy key, value })
 }

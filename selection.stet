@@ -10,19 +10,20 @@ import ./keys {
   Field, Kind, Mismatch, Part, bytes_compare_as_fields_do, bytes_compare_as_values_do, encode_field,
   fields_stay_apart, is_field, is_key, is_less, key_bytes, part_bytes, starts_with_field,
 }
+import ./spellings { Spellings }
 import ./tree/prefixes { agree, alike_sort_together, begins }
 import ./tree/tree {
   Cut, Direction, Item, Side, Tree, Walk, is_past, is_short_of, is_sooner, may_skip,
 }
 
-// What a selection asks of one part. A list's values are matched whole, and can be in any order.
-// The lower limit is the lesser value, even on a descending part.
+// What a selection asks of one part. A list's values are matched whole and with their case,
+// and can be in any order. The lower limit is the lesser value, even on a descending part.
 pub type Condition = any | one_of(List<Field>) | between(lower: Limit, upper: Limit)
 
 pub type Limit = unbounded | including(Field) | excluding(Field)
 
 // The conditions on some leading parts, as the bytes that each allows.
-pub type Selection { pub readonly parts: [Part], allowed: List<Allowed> }
+pub type Selection { pub readonly parts: [Part], allowed: List<Allowed>, spellings: Spellings }
   claim are_of(@allowed, @parts)
 
 pub fn Selection.everything(parts: [Part]) -> Selection {
@@ -31,7 +32,21 @@ pub fn Selection.everything(parts: [Part]) -> Selection {
     if is_key(parts, key) { result.matches(key_bytes(parts, key)) }
   }
 
-  Selection { parts, allowed: [] }
+  Selection { parts, allowed: [], spellings: Spellings() }
+}
+
+// Of the keys that sort with these leading fields, selects those that are spelled the same.
+pub fn Selection.spelled_as(parts: [Part], leading: [Field]) -> Selection {
+  from parts
+
+  require leading.size <= parts.size
+
+  var spellings = Spellings()
+  for position in 0..leading.size {
+    if parts[position].ignores_case { spellings.limit(position, leading[position..position + 1]) }
+  }
+
+  Selection { parts, allowed: [], spellings }
 }
 
 pub fn Selection.new(parts: [Part], conditions: [Condition]) -> Selection fails Mismatch {
@@ -52,18 +67,25 @@ pub fn Selection.new(parts: [Part], conditions: [Condition]) -> Selection fails 
 
   if conditions.size > parts.size { fail :wrong_count(parts.size, conditions.size) }
 
-  var allowed = List<Allowed>()
+  var allowed = List<Allowed>(), spellings = Spellings()
   for position, condition in conditions {
     invariant allowed.size == position and conditions_suit(parts, conditions[..position])
     invariant every i in 0..position { stands_for(allowed[i], conditions[i], parts[i]) }
 
     allowed.push(condition.allowed(parts[position], position))
+    if parts[position].ignores_case and condition is :one_of(values) {
+      spellings.limit(position, values)
+    }
   }
 
-  Selection.allowing(parts, allowed)
+  Selection.allowing(parts, allowed, spellings)
 }
 
-fn Selection.allowing(parts: [Part], take allowed: List<Allowed>) -> Selection {
+fn Selection.allowing(
+  parts: [Part],
+  take allowed: List<Allowed>,
+  take spellings: Spellings,
+) -> Selection {
   proved require are_of(allowed, parts)
 
   claim result.parts == parts
@@ -84,11 +106,11 @@ fn Selection.allowing(parts: [Part], take allowed: List<Allowed>) -> Selection {
         fields.empty_holds_nothing(part_bytes(parts[position], key[position]))
       }
 
-      return Selection { parts, allowed: [:listed(Listed([]))] }
+      return Selection { parts, allowed: [:listed(Listed([]))], spellings }
     }
   }
 
-  Selection { parts, allowed }
+  Selection { parts, allowed, spellings }
 }
 
 fn Condition.allowed(self, part: Part, position: Int) -> Allowed fails Mismatch {
@@ -204,7 +226,11 @@ internal fn Selection.next_match<V: Owned>(self, edit walk: Walk<V>) -> Item<V>?
 
     spec before = walk
     item = try walk.next()
-    miss = @first_miss(item.key) else return item
+    miss = @first_miss(item.key) else {
+      if @spellings.allow(@parts, item.key) { return item }
+      proof walk.has_fewer_left(before, item.key)
+      continue
+    }
 
     // There may be little to skip, so searching a long list has to wait until misses have cost as
     // much as it will.

@@ -167,7 +167,7 @@ pub fn TupleMap.node_counts(self) -> NodeCounts {
 }
 
 // One end of a range. Its fields can be a whole key, or just the leading ones, which then stand for
-// all the keys that start with them.
+// all the keys that start with them. Where a part ignores case, a field stands for every spelling.
 pub type Bound = unbounded | including(List<Field>) | excluding(List<Field>)
 
 pub data Entry<V: Owned> { key: List<Field>, value: read V }
@@ -211,11 +211,12 @@ pub fn TupleMap.entries(self, direction: Direction = :forwards) -> Scan<V> {
   claim never panics
   claim terminates
 
-  @scan(Cut { prefix: [], side: :before }, Cut { prefix: [], side: :after }, direction)
+  all = Selection.everything(@parts)
+  @scan(Cut { prefix: [], side: :before }, Cut { prefix: [], side: :after }, all, direction)
 }
 
 // Scans the keys whose leading fields equal these. A field is matched whole, so "east" doesn't
-// match "eastern".
+// match "eastern". Nor does it match "East", even in a part that ignores case.
 pub fn TupleMap.starting_with(self, leading: [Field], direction: Direction = :forwards) -> Scan<V>
     fails Mismatch {
   from self
@@ -234,7 +235,8 @@ pub fn TupleMap.starting_with(self, leading: [Field], direction: Direction = :fo
 
   prefix = keys.encode_leading(@parts, leading)
   proof cuts_fall_between_keys(@parts, leading)
-  @scan(Cut { prefix, side: :before }, Cut { prefix, side: :after }, direction)
+  spelled = Selection.spelled_as(@parts, leading)
+  @scan(Cut { prefix, side: :before }, Cut { prefix, side: :after }, spelled, direction)
 }
 
 // Scans from one bound to another, in the map's order. So on a descending part, `start` has the
@@ -270,7 +272,7 @@ pub fn TupleMap.range(self, start: Bound, end: Bound, direction: Direction = :fo
     :excluding(fields) => @cut(fields, :before)
   }
 
-  @scan(first, last, direction)
+  @scan(first, last, Selection.everything(@parts), direction)
 }
 
 // Scans the keys whose every field meets the condition at its position. If there are fewer
@@ -341,13 +343,15 @@ fn TupleMap.cut(self, leading: [Field], side: Side) -> Cut {
   Cut { prefix: keys.encode_leading(@parts, leading), side }
 }
 
-fn TupleMap.scan(self, take first: Cut, take last: Cut, direction: Direction) -> Scan<V> {
-  from self
+fn TupleMap.scan(
+  self,
+  take first: Cut,
+  take last: Cut,
+  take selected: Selection,
+  direction: Direction,
+) -> Scan<V> {
+  from self, selected
 
   (start, end) = if direction is :forwards { (first, last) } else { (last, first) }
-  Scan {
-    parts: @parts,
-    walk: @tree.walk(start, end, direction),
-    selection: Selection.everything(@parts),
-  }
+  Scan { parts: @parts, walk: @tree.walk(start, end, direction), selection: selected }
 }

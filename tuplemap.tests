@@ -215,7 +215,7 @@ test "it behaves like a list that's sorted part by part" (parts: FewParts, seed:
       }
       1 => {
         leading = random_leading(edit rng, parts)
-        rows = plain.rows.filter(row => model.compare(parts, row.key, leading) == 0)
+        rows = plain.rows.filter(row => model.is_same_key(row.key[..leading.size], leading))
         expect_rows(map.starting_with(leading), rows)
         expect_rows(map.starting_with(leading, :backwards), rows.reversed())
       }
@@ -343,7 +343,7 @@ test "a selection gives what filtering a sorted list does" (parts: FewParts, see
   (map, plain) = random_maps(edit rng, parts)
   for _ in 0..20 {
     conditions = model.random_conditions(edit rng, parts)
-    rows = plain.rows.filter(row => model.meets_all(row.key, conditions))
+    rows = plain.rows.filter(row => model.meets_all(parts, row.key, conditions))
     expect_rows(map.select(conditions), rows)
     expect_rows(map.select(conditions, :backwards), rows.reversed())
   }
@@ -396,14 +396,14 @@ test "pages join up, and can start anywhere" (parts: FewParts, seed: Int) {
   (map, plain) = random_maps(edit rng, parts)
   for _ in 0..10 {
     conditions = model.random_conditions(edit rng, parts)
-    rows = plain.rows.filter(row => model.meets_all(row.key, conditions))
+    rows = plain.rows.filter(row => model.meets_all(parts, row.key, conditions))
     size = 1 + rng.below(5)
     expect joined_pages(map, conditions, :forwards, size) == rows.map(row => row.value)
     expect joined_pages(map, conditions, :backwards, size) == rows.reversed().map(row => row.value)
 
     key = model.random_key(edit rng, parts)
-    later = rows.filter(row => model.compare(parts, row.key, key) > 0)
-    earlier = rows.filter(row => model.compare(parts, row.key, key) < 0)
+    later = rows.filter(row => model.compare_keys(parts, row.key, key) > 0)
+    earlier = rows.filter(row => model.compare_keys(parts, row.key, key) < 0)
     expect_rows(map.select(conditions, after: key), later)
     expect_rows(map.select(conditions, :backwards, after: key), earlier.reversed())
   }
@@ -445,12 +445,15 @@ test "removing by a selection is like removing each of its keys" (parts: FewPart
   (full, plain) = random_maps(edit rng, parts)
   for _ in 0..5 {
     conditions = model.random_conditions(edit rng, parts)
-    rows = plain.rows.filter(row => model.meets_all(row.key, conditions))
+    rows = plain.rows.filter(row => model.meets_all(parts, row.key, conditions))
     var map = copy full, singly = copy full
     for row in rows { singly.remove(row.key) }
 
     expect map.remove_selected(conditions) == rows.size
-    expect_rows(map.entries(), plain.rows.filter(row => not model.meets_all(row.key, conditions)))
+    expect_rows(
+      map.entries(),
+      plain.rows.filter(row => not model.meets_all(parts, row.key, conditions)),
+    )
     expect map.size() == singly.size() and map.node_counts() == singly.node_counts()
   }
 }
@@ -553,4 +556,13 @@ test "later parts count before case, and a bound or a limit stands for every spe
   expect values(map.range(:excluding([east, january(2), :text("Bo")]), :unbounded)) == [4]
   expect values(map.select([:between(:including(east), :including(east))])) == [1, 2, 3, 4]
   expect values(map.select([:between(:unbounded, :excluding(east))])) == []
+}
+
+test "leading fields and listed values match only their own spelling" {
+  var map = visits_to_the_east()
+  expect values(map.starting_with([:text("east")])) == [1, 3]
+  expect values(map.starting_with([:text("EAST"), january(2)], :backwards)) == [2]
+  expect values(map.starting_with([:text("eAsT")])) == []
+  expect values(map.select([texts(["East", "EAST"])])) == [2, 4]
+  expect map.remove_selected([texts(["east"])]) == 2 and values(map.entries()) == [2, 4]
 }
