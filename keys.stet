@@ -60,13 +60,7 @@ pub fn encode(parts: [Part], key: [Field]) -> List<u8> fails Mismatch {
   claim terminates
 
   if key.size < parts.size { fail :wrong_count(parts.size, key.size) }
-
-  var out = encode_leading(parts, key)
-  for position, part in parts {
-    if part.ignores_case { write_in_order(edit out, part.order, key[position]) }
-  }
-
-  out
+  encode_fields(parts, key, is_whole_key: true)
 }
 
 // Returns the bytes of a key's first few fields. A whole key's bytes start with these exactly when
@@ -78,9 +72,13 @@ pub fn encode_leading(parts: [Part], fields: [Field]) -> List<u8> fails Mismatch
   claim never panics
   claim terminates
 
+  encode_fields(parts, fields, is_whole_key: false)
+}
+
+fn encode_fields(parts: [Part], fields: [Field], is_whole_key: Bool) -> List<u8> fails Mismatch {
   if fields.size > parts.size { fail :wrong_count(parts.size, fields.size) }
 
-  var out = List<u8>()
+  var out = List<u8>(), has_spellings = false
   out.reserve(64)  // Most keys then take just one allocation.
   for position, field in fields {
     proof key_bytes_push(parts, fields[..position], field)
@@ -88,8 +86,10 @@ pub fn encode_leading(parts: [Part], fields: [Field]) -> List<u8> fails Mismatch
     if field.kind() != expected { fail :wrong_kind(position, expected, field.kind()) }
 
     write_part(edit out, parts[position], field)
+    if parts[position].ignores_case { has_spellings = true }
   }
 
+  if is_whole_key and has_spellings { write_spellings(edit out, parts, fields) }
   out
 }
 
@@ -116,21 +116,23 @@ const sign_bit: u64 = 1 << 63
 const end_mark: u8 = 0x00
 const zero_mark: u8 = 0xff
 
-fn write_part(edit out: List<u8>, part: Part, field: Field) {
-  if part.ignores_case and field is :text(text) {
-    write_in_order(edit out, part.order, :text(text.lower_ascii()))
-  } else {
-    write_in_order(edit out, part.order, field)
+// This and the writers that it calls are inline, since a call for each field slows every lookup.
+inline fn write_part(edit out: List<u8>, part: Part, field: Field) {
+  start = out.size
+  write_field(edit out, field)
+  if part.ignores_case { lower(edit out[start..]) }
+  if part.order is :descending { invert(edit out[start..]) }
+}
+
+fn write_spellings(edit out: List<u8>, parts: [Part], key: [Field]) {
+  for position, part in parts {
+    if part.ignores_case {
+      write_part(edit out, Part { ..part, ignores_case: false }, key[position])
+    }
   }
 }
 
-fn write_in_order(edit out: List<u8>, order: Order, field: Field) {
-  start = out.size
-  write_field(edit out, field)
-  if order is :descending { invert(edit out[start..]) }
-}
-
-fn write_field(edit out: List<u8>, field: Field) {
+inline fn write_field(edit out: List<u8>, field: Field) {
   claim out == old out + field_bytes(field)
 
   match field {
@@ -143,7 +145,7 @@ fn write_field(edit out: List<u8>, field: Field) {
   }
 }
 
-fn write_escaped(edit out: List<u8>, bytes: [u8]) {
+inline fn write_escaped(edit out: List<u8>, bytes: [u8]) {
   claim out == old out + escaped(bytes)
 
   var rest = bytes
@@ -160,6 +162,10 @@ fn write_escaped(edit out: List<u8>, bytes: [u8]) {
   proof escaped_run(rest, rest.size)
   out.extend(rest)
   out.extend([0, end_mark])
+}
+
+fn lower(edit bytes: [u8]) {
+  for edit byte in bytes { byte = byte.lower_ascii() }
 }
 
 fn invert(edit bytes: [u8]) {
@@ -182,7 +188,7 @@ pub fn decode(parts: [Part], bytes: [u8]) -> List<Field>? {
     }
   }
 
-  var key = List<Field>(), rest = bytes
+  var key = List<Field>(), rest = bytes, has_spellings = false
   key.reserve_exact(parts.size)
   for position, part in parts {
     // The fields so far stand for just the bytes that have been read.
@@ -199,8 +205,16 @@ pub fn decode(parts: [Part], bytes: [u8]) -> List<Field>? {
     proof key_bytes_push(parts, key, field)
     key.push(field)
     rest = rest[size..]
+    if part.ignores_case { has_spellings = true }
   }
 
+  if has_spellings { return with_spellings(parts, key, rest) }
+  if rest.is_empty() { key } else { none }
+}
+
+// Replaces each text that was read in small letters with its spelling, from the input's end.
+fn with_spellings(parts: [Part], take key: List<Field>, input: [u8]) -> List<Field>? {
+  var rest = input
   for position, part in parts {
     if part.ignores_case {
       (spelled, size) = try read_field(part, rest)
@@ -218,7 +232,7 @@ fn is_spelling_of(spelled: Field, small: Field) -> Bool {
 }
 
 // Returns the field that the input starts with, and how many bytes it took.
-fn read_field(part: Part, input: [u8]) -> (Field, Size)? {
+inline fn read_field(part: Part, input: [u8]) -> (Field, Size)? {
   claim if result is some((field, size)) {
     field.kind() == part.kind and size <= input.size and input[..size] == part_bytes(part, field)
   } by {
@@ -331,7 +345,7 @@ fn read_u32(input: [u8], is_inverted: Bool) -> u32? {
   if is_inverted { ~stored } else { stored }
 }
 
-fn read_escaped(input: [u8], is_inverted: Bool) -> (List<u8>, Size)? {
+inline fn read_escaped(input: [u8], is_inverted: Bool) -> (List<u8>, Size)? {
   spec plain = upright(input, is_inverted)
 
   claim if result is some((found, size)) {
