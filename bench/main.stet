@@ -23,27 +23,27 @@ fn measure<E>(name: Str, count: Int, work: fn() -> Int fails E) {
   Console.print("{name.pad_end(18)}{"{nanos}".pad_start(6)} ns  ({answer})")
 }
 
-fn time_tuple_map(sales: [Sale]) {
+fn time_tuple_map(name: Str, sales: [Sale], ignores_case: Bool) {
   keys = sales.map(sale => [Field.text(sale.region), :date(sale.date), :text(sale.name)])
   var map = TupleMap<Int>.new([
-    Part { kind: :text },
+    Part { kind: :text, ignores_case },
     Part { kind: :date, order: :descending },
-    Part { kind: :text },
+    Part { kind: :text, ignores_case },
   ])
 
-  measure("TupleMap put", keys.size, () => {
+  measure("{name} put", keys.size, () => {
     for i, key in keys { map.put(key, i) }
     map.size()
   })
 
-  measure("TupleMap get", keys.size, () => keys.count(key => map.has(key)))
-  measure("TupleMap scan", keys.size, () => {
+  measure("{name} get", keys.size, () => keys.count(key => map.has(key)))
+  measure("{name} scan", keys.size, () => {
     var total = 0
     for entry in map.entries() { total += entry.value }
     total
   })
 
-  measure("TupleMap remove", keys.size, () => keys.count(key => map.remove(key) is not none))
+  measure("{name} remove", keys.size, () => keys.count(key => map.remove(key) is not none))
 }
 
 fn time_sorted_map(sales: [Sale]) {
@@ -68,7 +68,8 @@ fn main() -> u8 {
   if Env.args() is [arg] and arg.to_int() is some(count) and count > 0 {
     var rng = random.new(1)
     sales = List.filled_by(count, _ => random_sale(edit rng))
-    time_tuple_map(sales)
+    time_tuple_map("TupleMap", sales, ignores_case: false)
+    time_tuple_map("Caseless", sales, ignores_case: true)
     time_sorted_map(sales)
     return 0
   }

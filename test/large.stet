@@ -1,7 +1,7 @@
 // Runs the package on more data than its other tests can: many keys, a deep tree and huge keys.
 import random
 import time { Date }
-import tuplemap { Condition, Direction, Field, NodeCounts, Part, TupleMap }
+import tuplemap { Condition, Direction, Field, Limit, NodeCounts, Part, TupleMap }
 
 fn check(holds: Bool, what: Str) {
   if not holds { panic("it's not true that {what}") }
@@ -107,9 +107,55 @@ fn select_nothing() {
   }
 }
 
+// Every spelling of a word of 16 letters, in the order that an ordinary text part gives.
+fn spellings_of_one_word() -> List<List<Field>> {
+  List.filled_by(1 << 16, number => {
+    var word = ""
+    for bit in reverse 0..16 {
+      word.push(if ((number >> bit) & 1) == 0 { 'A' } else { 'a' })
+    }
+
+    [Field.text(word)].list()
+  })
+}
+
+// These keys all tie, so only their spellings keep them apart and in order.
+fn page_through_spellings() {
+  words = spellings_of_one_word()
+  var map = TupleMap<Int>.new([Part { kind: :text, ignores_case: true }])
+  for i, word in reverse words {
+    check(map.put(word, i) is none, "each spelling is a new key")
+  }
+
+  for i in 1..words.size {
+    next = map.select([], after: words[i - 1]).first()
+    check(next is some(entry) and entry.key == words[i], "a page starts at the next spelling")
+  }
+
+  limit = Limit.including(words[9][0])
+  check(map.select([:between(limit, limit)]).count() == words.size, "limits take in every spelling")
+  check(map.starting_with(words[9]).count() == 1, "a leading field has one spelling")
+  check(map.remove_selected([:one_of(words[9])]) == 1, "a listed value has one spelling")
+}
+
+fn ignore_case() {
+  // A million names, of which every other one has a capital.
+  names = List.filled_by(1_000_000, i => {
+    [Field.text("{if i % 2 == 0 { "name" } else { "Name" }} {i.zero_pad(6)}"), :int(-i)].list()
+  })
+
+  fill_and_empty([Part { kind: :text, ignores_case: true }, Part { kind: :int }], names)
+
+  long = "Z\0".repeat(2_500_000)
+  huge = ["d", "C", "b", "A"].map(last => [Field.text(long + last)].list())
+  fill_and_empty([Part { kind: :text, order: :descending, ignores_case: true }], huge)
+}
+
 fn main() {
   select_from_an_index()
   select_nothing()
+  page_through_spellings()
+  ignore_case()
 
   // A million keys, with negative numbers in a descending part.
   var many = List<List<Field>>()
