@@ -67,7 +67,7 @@ pub fn encode(parts: [Part], key: [Field]) -> List<u8> fails Mismatch {
 // the key starts with those fields, in any spelling where a part ignores case.
 pub fn encode_leading(parts: [Part], fields: [Field]) -> List<u8> fails Mismatch {
   claim succeeds == is_leading(parts, fields)
-  claim if succeeds { result == key_bytes(parts, fields) }
+  claim if succeeds { result == leading_bytes(parts, fields) }
   claim if fails mismatch { mismatch.explains_leading(parts, fields) }
   claim never panics
   claim terminates
@@ -76,11 +76,26 @@ pub fn encode_leading(parts: [Part], fields: [Field]) -> List<u8> fails Mismatch
 }
 
 fn encode_fields(parts: [Part], fields: [Field], is_whole_key: Bool) -> List<u8> fails Mismatch {
+  require not is_whole_key or fields.size >= parts.size
+
+  claim succeeds == is_leading(parts, fields)
+  claim if succeeds {
+    result == if is_whole_key { key_bytes(parts, fields) } else { leading_bytes(parts, fields) }
+  }
+
+  claim if fails mismatch { mismatch.explains_leading(parts, fields) }
+  claim never panics
+  claim terminates
+
   if fields.size > parts.size { fail :wrong_count(parts.size, fields.size) }
 
   var out = List<u8>(), has_spellings = false
   out.reserve(64)  // Most keys then take just one allocation.
   for position, field in fields {
+    invariant out == leading_bytes(parts, fields[..position])
+    invariant is_leading(parts, fields[..position])
+    invariant has_spellings or spelling_bytes(parts, fields[..position]).size == 0
+
     proof key_bytes_push(parts, fields[..position], field)
     expected = parts[position].kind
     if field.kind() != expected { fail :wrong_kind(position, expected, field.kind()) }
@@ -118,6 +133,12 @@ const zero_mark: u8 = 0xff
 
 // This and the writers that it calls are inline, since a call for each field slows every lookup.
 inline fn write_part(edit out: List<u8>, part: Part, field: Field) {
+  proved require field.kind() == part.kind
+
+  claim out == old out + part_bytes(part, field)
+
+  proof if field is :text(text) { lowering_escaped(text.bytes) }
+
   start = out.size
   write_field(edit out, field)
   if part.ignores_case { lower(edit out[start..]) }
@@ -125,7 +146,14 @@ inline fn write_part(edit out: List<u8>, part: Part, field: Field) {
 }
 
 fn write_spellings(edit out: List<u8>, parts: [Part], key: [Field]) {
+  proved require is_key(parts, key)
+
+  claim out == old out + spelling_bytes(parts, key)
+
   for position, part in parts {
+    invariant out == old out + spelling_bytes(parts, key[..position])
+
+    proof key_bytes_push(parts, key[..position], key[position])
     if part.ignores_case {
       write_part(edit out, Part { ..part, ignores_case: false }, key[position])
     }
@@ -165,6 +193,8 @@ inline fn write_escaped(edit out: List<u8>, bytes: [u8]) {
 }
 
 fn lower(edit bytes: [u8]) {
+  claim bytes == (old bytes).lower_ascii()
+
   for edit byte in bytes { byte = byte.lower_ascii() }
 }
 
@@ -192,36 +222,65 @@ pub fn decode(parts: [Part], bytes: [u8]) -> List<Field>? {
   key.reserve_exact(parts.size)
   for position, part in parts {
     // The fields so far stand for just the bytes that have been read.
-    invariant key_bytes(parts, key) + rest == bytes
+    invariant unfolded_bytes(parts, key) + rest == bytes
     invariant key.size == position and is_leading(parts, key)
+    invariant has_spellings == any i in 0..position { parts[i].ignores_case }
     invariant every original: List<Field> {
       if is_key(parts, original) and bytes == key_bytes(parts, original) {
-        identical(key, original[..position])
-          and rest == key_bytes(parts[position..], original[position..])
+        folds_to(parts, original, key)
+          and rest
+            == leading_bytes(parts[position..], original[position..])
+              + spelling_bytes(parts, original)
       }
     }
 
     (field, size) = try read_field(part, rest)
-    proof key_bytes_push(parts, key, field)
+    proof unfolded_bytes_push(parts, key, field)
     key.push(field)
     rest = rest[size..]
     if part.ignores_case { has_spellings = true }
   }
 
+  proof folded_keys_were_read(parts, key)
   if has_spellings { return with_spellings(parts, key, rest) }
   if rest.is_empty() { key } else { none }
 }
 
 // Replaces each text that was read in small letters with its spelling, from the input's end.
 fn with_spellings(parts: [Part], take key: List<Field>, input: [u8]) -> List<Field>? {
+  proved require is_key(parts, key)
+
+  claim if result is some(spelled) { is_spelled_by(parts, spelled, old key, input) }
+  claim every original: List<Field> {
+    if is_spelled_by(parts, original, old key, input) {
+      result is some(spelled) and identical(spelled, original)
+    }
+  }
+
+  claim never panics
+  claim terminates
+
   var rest = input
   for position, part in parts {
+    invariant is_key(parts, key) and identical(key[position..], (old key)[position..])
+    invariant folds_to(parts, key, (old key)[..position])
+    invariant spelling_bytes(parts, key[..position]) + rest == input
+    invariant every original: List<Field> {
+      if is_spelled_by(parts, original, old key, input) {
+        identical(key[..position], original[..position])
+          and rest == spelling_bytes(parts[position..], original[position..])
+      }
+    }
+
+    spec done = key[..position]
     if part.ignores_case {
       (spelled, size) = try read_field(part, rest)
       if not is_spelling_of(spelled, key[position]) { return none }
       key[position] = spelled
       rest = rest[size..]
     }
+
+    proof key_bytes_push(parts, done, key[position])
   }
 
   if rest.is_empty() { key } else { none }
@@ -234,7 +293,7 @@ fn is_spelling_of(spelled: Field, small: Field) -> Bool {
 // Returns the field that the input starts with, and how many bytes it took.
 inline fn read_field(part: Part, input: [u8]) -> (Field, Size)? {
   claim if result is some((field, size)) {
-    field.kind() == part.kind and size <= input.size and input[..size] == part_bytes(part, field)
+    field.kind() == part.kind and size <= input.size and input[..size] == exact_bytes(part, field)
   } by {
     if result is some((found, _)) {
       field_was_written(part, found, input)
@@ -243,10 +302,10 @@ inline fn read_field(part: Part, input: [u8]) -> (Field, Size)? {
   }
 
   claim every original: Field {
-    if original.kind() == part.kind and input.starts_with(part_bytes(part, original)) {
+    if original.kind() == part.kind and input.starts_with(exact_bytes(part, original)) {
       result is some((field, size))
         and identical(field, original)
-        and size == part_bytes(part, original).size
+        and size == exact_bytes(part, original).size
     }
   } by {
     field_reads_back(part, original, input)
@@ -297,7 +356,7 @@ internal fn field_size(part: Part, input: [u8]) -> Size? {
       unescaped(plain) is not none and escaped_size(plain) == part_bytes(part, field).size
     }
   } by {
-    field_reads_back(part, field, input)
+    field_reads_back(part, folded(part, field), input)
   }
 
   match part.kind {

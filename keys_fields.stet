@@ -15,13 +15,18 @@ internal spec fn starts_with_field(input: [u8], part: Part, field: Field) -> Boo
 }
 
 internal proof fn bytes_compare_as_values_do(part: Part, a: Field, b: Field) {
+  spec x = folded(part, a)
+  spec y = folded(part, b)
+
   require a.kind() == part.kind, b.kind() == part.kind
 
-  claim part_bytes(part, a).starts_with(part_bytes(part, b)) == identical(a, b)
+  claim part_bytes(part, a).starts_with(part_bytes(part, b)) == identical(x, y)
   claim part_bytes(part, a).less(part_bytes(part, b))
-    == if part.order is :descending { is_less(b, a) } else { is_less(a, b) }
+    == if part.order is :descending { is_less(y, x) } else { is_less(x, y) }
 
-  bytes_compare_as_fields_do([part], [a], [b])
+  keys_compare([part], [a], [b])
+  lower_decides(part_bytes(part, a), part_bytes(part, b))
+  lower_decides(part_bytes(part, b), part_bytes(part, a))
 }
 
 internal proof fn fields_stay_apart(part: Part, a: [u8], b: [u8]) {

@@ -37,12 +37,29 @@ spec fn Mismatch.has_counts_of(self, parts: [Part], fields: [Field]) -> Bool {
   self is :wrong_count(expected, given) and expected == parts.size and given == fields.size
 }
 
-pub spec fn key_bytes(parts: [Part], fields: [Field]) -> [u8] {
+pub spec fn key_bytes(parts: [Part], key: [Field]) -> [u8] {
+  leading_bytes(parts, key) + spelling_bytes(parts, key)
+}
+
+pub spec fn leading_bytes(parts: [Part], fields: [Field]) -> [u8] {
   if parts.size == 0 or fields.size == 0 { return [] }
-  part_bytes(parts[0], fields[0]) + key_bytes(parts[1..], fields[1..])
+  part_bytes(parts[0], fields[0]) + leading_bytes(parts[1..], fields[1..])
+}
+
+internal spec fn spelling_bytes(parts: [Part], key: [Field]) -> [u8] {
+  if parts.size == 0 or key.size == 0 { return [] }
+  spelling(parts[0], key[0]) + spelling_bytes(parts[1..], key[1..])
+}
+
+spec fn spelling(part: Part, field: Field) -> [u8] {
+  if part.ignores_case { exact_bytes(part, field) } else { [] }
 }
 
 internal spec fn part_bytes(part: Part, field: Field) -> [u8] {
+  exact_bytes(part, folded(part, field))
+}
+
+spec fn exact_bytes(part: Part, field: Field) -> [u8] {
   if part.order is :descending { inverted(field_bytes(field)) } else { field_bytes(field) }
 }
 
@@ -79,11 +96,21 @@ proof fn escaped_run(bytes: [u8], size: Int) {
   if size > 0 { escaped_run(bytes[1..], size - 1) }
 }
 
+// Escaping neither adds a letter nor changes one.
+proof fn lowering_escaped(bytes: [u8]) {
+  claim escaped(bytes).lower_ascii() == escaped(bytes.lower_ascii())
+
+  if bytes.size > 0 { lowering_escaped(bytes[1..]) }
+}
+
 proof fn key_bytes_push(parts: [Part], fields: [Field], field: Field) {
   require fields.size < parts.size
 
-  claim key_bytes(parts, fields + [field])
-    == key_bytes(parts, fields) + part_bytes(parts[fields.size], field)
+  claim leading_bytes(parts, fields + [field])
+    == leading_bytes(parts, fields) + part_bytes(parts[fields.size], field)
+
+  claim spelling_bytes(parts, fields + [field])
+    == spelling_bytes(parts, fields) + spelling(parts[fields.size], field)
 
   if fields.size > 0 { key_bytes_push(parts[1..], fields[1..], field) }
 }

@@ -1,11 +1,37 @@
 // The proof that keys' bytes sort as the keys do. Nothing here is compiled.
 part of keys
 
-// Part-by-part comparison: the first part in which the keys differ decides, in that part's order.
-// If one has just the leading fields of the other, neither comes first.
+// The field that this one sorts as.
+pub spec fn folded(part: Part, field: Field) -> Field {
+  if part.ignores_case and field is :text(text) { :text(text.lower_ascii()) } else { field }
+}
+
+// Part-by-part comparison: the first part in which the keys don't tie decides, in that part's
+// order. If one ties with the leading fields of the other, neither comes first.
 pub spec fn comes_before(parts: [Part], a: [Field], b: [Field]) -> Bool {
   if parts.size == 0 or a.size == 0 or b.size == 0 { return false }
-  if identical(a[0], b[0]) { return comes_before(parts[1..], a[1..], b[1..]) }
+
+  (x, y) = (folded(parts[0], a[0]), folded(parts[0], b[0]))
+  if identical(x, y) { return comes_before(parts[1..], a[1..], b[1..]) }
+  if parts[0].order is :descending { is_less(y, x) } else { is_less(x, y) }
+}
+
+// Whether a key starts with these fields, but for their case in parts that ignore it.
+pub spec fn ties(parts: [Part], key: [Field], leading: [Field]) -> Bool {
+  leading.size <= key.size and leading.size <= parts.size and every i in 0..leading.size {
+    identical(folded(parts[i], key[i]), folded(parts[i], leading[i]))
+  }
+}
+
+// The order of whole keys. Case only counts between those that tie in every part.
+pub spec fn precedes(parts: [Part], a: [Field], b: [Field]) -> Bool {
+  if ties(parts, a, b) { comes_before_with_case(parts, a, b) } else { comes_before(parts, a, b) }
+}
+
+// Part-by-part comparison, as if no part ignored case.
+pub spec fn comes_before_with_case(parts: [Part], a: [Field], b: [Field]) -> Bool {
+  if parts.size == 0 or a.size == 0 or b.size == 0 { return false }
+  if identical(a[0], b[0]) { return comes_before_with_case(parts[1..], a[1..], b[1..]) }
   if parts[0].order is :descending { is_less(b[0], a[0]) } else { is_less(a[0], b[0]) }
 }
 
@@ -29,9 +55,9 @@ pub spec fn is_less_float(x: F64, y: F64) -> Bool {
 pub proof fn bytes_sort_as_keys_do(parts: [Part], a: [Field], b: [Field]) {
   require is_key(parts, a), is_key(parts, b)
 
-  claim encode(parts, a).less(encode(parts, b)) == comes_before(parts, a, b)
+  claim encode(parts, a).less(encode(parts, b)) == precedes(parts, a, b)
 
-  leading_fields_bound_keys(parts, a, b)
+  whole_keys_compare(parts, a, b)
 }
 
 // Two different keys never have the same bytes, and nor is one the start of the other, which the
@@ -41,15 +67,14 @@ pub proof fn different_keys_stay_apart(parts: [Part], a: [Field], b: [Field]) {
 
   claim not encode(parts, a).starts_with(encode(parts, b))
 
-  leading_fields_bound_keys(parts, a, b)
+  whole_keys_compare(parts, a, b)
 }
 
 // A scan's bound, which may be only some leading fields, takes in the keys that it should.
 pub proof fn leading_fields_bound_keys(parts: [Part], key: [Field], leading: [Field]) {
   require is_key(parts, key), is_leading(parts, leading)
 
-  claim encode(parts, key).starts_with(encode_leading(parts, leading))
-    == identical(key[..leading.size], leading)
+  claim encode(parts, key).starts_with(encode_leading(parts, leading)) == ties(parts, key, leading)
 
   claim encode(parts, key).less(encode_leading(parts, leading)) == comes_before(parts, key, leading)
 
@@ -59,17 +84,70 @@ pub proof fn leading_fields_bound_keys(parts: [Part], key: [Field], leading: [Fi
 // The same of the plain format, for proofs about keys that the code hasn't encoded.
 pub proof fn bytes_compare_as_fields_do(parts: [Part], key: [Field], leading: [Field]) {
   spec whole = key_bytes(parts, key)
-  spec start = key_bytes(parts, leading)
+  spec start = leading_bytes(parts, leading)
 
   require is_key(parts, key), is_leading(parts, leading)
 
-  claim whole.starts_with(start) == identical(key[..leading.size], leading)
+  claim whole.starts_with(start) == ties(parts, key, leading)
   claim whole.less(start) == comes_before(parts, key, leading)
   claim (start.less(whole) and not whole.starts_with(start)) == comes_before(parts, leading, key)
 
   keys_compare(parts, key, leading)
+  lower_whatever_follows(leading_bytes(parts, key), start, spelling_bytes(parts, key), [])
+  lower_whatever_follows(start, leading_bytes(parts, key), [], spelling_bytes(parts, key))
   lower_decides(whole, start)
   lower_decides(start, whole)
+}
+
+pub proof fn whole_keys_compare(parts: [Part], a: [Field], b: [Field]) {
+  require is_key(parts, a), is_key(parts, b)
+
+  claim key_bytes(parts, a).starts_with(key_bytes(parts, b)) == identical(a, b)
+  claim key_bytes(parts, a).less(key_bytes(parts, b)) == precedes(parts, a, b)
+
+  (first_a, first_b) = (leading_bytes(parts, a), leading_bytes(parts, b))
+  (rest_a, rest_b) = (spelling_bytes(parts, a), spelling_bytes(parts, b))
+  if ties(parts, a, b) {
+    ties_have_the_same_bytes(parts, a, b)
+    spellings_compare(parts, a, b)
+    lower_after_same(first_a, rest_a, rest_b)
+    lower_after_same(first_a, rest_b, rest_a)
+  } else {
+    keys_compare(parts, a, b)
+    lower_whatever_follows(first_a, first_b, rest_a, rest_b)
+    lower_whatever_follows(first_b, first_a, rest_b, rest_a)
+  }
+
+  lower_decides(key_bytes(parts, a), key_bytes(parts, b))
+  lower_decides(key_bytes(parts, b), key_bytes(parts, a))
+}
+
+// Folding changes A to Z into a to z, and no other byte.
+pub proof fn only_capitals_are_folded(part: Part, field: Field) {
+  require part.ignores_case
+
+  claim if field is :text(text) {
+    folded(part, field) is :text(small)
+      and small.size == text.size
+      and every i, byte in text.bytes {
+        small.bytes[i] == if byte is 'A'..='Z' { byte - 'A' + 'a' } else { byte }
+      }
+  }
+}
+
+// If no part ignores case, only the same fields tie, and keys have no spellings.
+pub proof fn ordinary_parts_keep_case(parts: [Part], a: [Field], b: [Field]) {
+  require is_key(parts, a), is_leading(parts, b), every part in parts { not part.ignores_case }
+
+  claim ties(parts, a, b) == identical(a[..b.size], b)
+  claim comes_before(parts, a, b) == comes_before_with_case(parts, a, b)
+  claim comes_before(parts, b, a) == comes_before_with_case(parts, b, a)
+  claim precedes(parts, a, b) == comes_before_with_case(parts, a, b)
+  claim key_bytes(parts, a) == leading_bytes(parts, a)
+
+  if parts.size > 0 {
+    ordinary_parts_keep_case(parts[1..], a[1..], b[min(1, b.size)..])
+  }
 }
 
 // Whether `a` has the lower byte where the two first differ. Unlike `less`, it's false if one is
@@ -82,22 +160,60 @@ spec fn is_lower(a: [u8], b: [u8]) -> Bool {
 proof fn keys_compare(parts: [Part], a: [Field], b: [Field]) {
   require is_leading(parts, a), is_leading(parts, b), b.size <= a.size
 
-  claim if identical(a[..b.size], b) {
-    key_bytes(parts, a).starts_with(key_bytes(parts, b)) and not comes_before(parts, a, b)
+  claim if ties(parts, a, b) {
+    leading_bytes(parts, a).starts_with(leading_bytes(parts, b))
+      and not comes_before(parts, a, b)
+      and not comes_before(parts, b, a)
   } else if comes_before(parts, a, b) {
-    is_lower(key_bytes(parts, a), key_bytes(parts, b))
+    is_lower(leading_bytes(parts, a), leading_bytes(parts, b)) and not comes_before(parts, b, a)
   } else {
-    is_lower(key_bytes(parts, b), key_bytes(parts, a))
+    is_lower(leading_bytes(parts, b), leading_bytes(parts, a)) and comes_before(parts, b, a)
   }
 
   if b.size == 0 { return }
 
   first_a = part_bytes(parts[0], a[0])
   first_b = part_bytes(parts[0], b[0])
-  rest_a = key_bytes(parts[1..], a[1..])
-  rest_b = key_bytes(parts[1..], b[1..])
-  if identical(a[0], b[0]) {
+  rest_a = leading_bytes(parts[1..], a[1..])
+  rest_b = leading_bytes(parts[1..], b[1..])
+  (x, y) = (folded(parts[0], a[0]), folded(parts[0], b[0]))
+  if identical(x, y) {
     keys_compare(parts[1..], a[1..], b[1..])
+    lower_after_same(first_a, rest_a, rest_b)
+    lower_after_same(first_a, rest_b, rest_a)
+  } else {
+    parts_compare(parts[0], x, y)
+    lower_whatever_follows(first_a, first_b, rest_a, rest_b)
+    lower_whatever_follows(first_b, first_a, rest_b, rest_a)
+  }
+}
+
+proof fn ties_have_the_same_bytes(parts: [Part], a: [Field], b: [Field]) {
+  require a.size == b.size, ties(parts, a, b)
+
+  claim leading_bytes(parts, a) == leading_bytes(parts, b)
+
+  if a.size > 0 { ties_have_the_same_bytes(parts[1..], a[1..], b[1..]) }
+}
+
+// Keys that tie can only differ in parts that ignore case, which all have their spellings written.
+proof fn spellings_compare(parts: [Part], a: [Field], b: [Field]) {
+  require is_key(parts, a), is_key(parts, b), ties(parts, a, b)
+
+  claim if identical(a, b) {
+    not comes_before_with_case(parts, a, b)
+  } else if comes_before_with_case(parts, a, b) {
+    is_lower(spelling_bytes(parts, a), spelling_bytes(parts, b))
+  } else {
+    is_lower(spelling_bytes(parts, b), spelling_bytes(parts, a))
+  }
+
+  if parts.size == 0 { return }
+
+  (first_a, first_b) = (spelling(parts[0], a[0]), spelling(parts[0], b[0]))
+  (rest_a, rest_b) = (spelling_bytes(parts[1..], a[1..]), spelling_bytes(parts[1..], b[1..]))
+  if identical(a[0], b[0]) {
+    spellings_compare(parts[1..], a[1..], b[1..])
     lower_after_same(first_a, rest_a, rest_b)
     lower_after_same(first_a, rest_b, rest_a)
   } else {
@@ -111,9 +227,9 @@ proof fn parts_compare(part: Part, a: Field, b: Field) {
   require a.kind() == b.kind(), not identical(a, b)
 
   claim if (if part.order is :descending { is_less(b, a) } else { is_less(a, b) }) {
-    is_lower(part_bytes(part, a), part_bytes(part, b))
+    is_lower(exact_bytes(part, a), exact_bytes(part, b))
   } else {
-    is_lower(part_bytes(part, b), part_bytes(part, a))
+    is_lower(exact_bytes(part, b), exact_bytes(part, a))
   }
 
   // One of the two is less, and its bytes are lower until they're inverted.

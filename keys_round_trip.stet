@@ -8,6 +8,61 @@ pub proof fn keys_decode_unchanged(parts: [Part], key: List<Field>) {
   claim decode(parts, encode(parts, key)) is some(decoded) and identical(decoded, key)
 }
 
+// Whether these are what a key's first few fields sort as.
+spec fn folds_to(parts: [Part], key: [Field], small: [Field]) -> Bool {
+  is_key(parts, key)
+    and small.size <= key.size
+    and every i in 0..small.size { identical(folded(parts[i], key[i]), small[i]) }
+}
+
+spec fn is_spelled_by(parts: [Part], key: [Field], small: [Field], input: [u8]) -> Bool {
+  folds_to(parts, key, small) and spelling_bytes(parts, key) == input
+}
+
+// The bytes that some fields were read from, before it's known that they're in small letters.
+spec fn unfolded_bytes(parts: [Part], fields: [Field]) -> [u8] {
+  if parts.size == 0 or fields.size == 0 { return [] }
+  exact_bytes(parts[0], fields[0]) + unfolded_bytes(parts[1..], fields[1..])
+}
+
+proof fn unfolded_bytes_push(parts: [Part], fields: [Field], field: Field) {
+  require fields.size < parts.size
+
+  claim unfolded_bytes(parts, fields + [field])
+    == unfolded_bytes(parts, fields) + exact_bytes(parts[fields.size], field)
+
+  if fields.size > 0 { unfolded_bytes_push(parts[1..], fields[1..], field) }
+}
+
+proof fn folded_keys_were_read(parts: [Part], small: [Field]) {
+  require is_key(parts, small)
+
+  claim every key: List<Field> {
+    if folds_to(parts, key, small) { starts_as_read(parts, key, small) }
+  } by {
+    folded_key_was_read(parts, key, small)
+  }
+
+  claim if every part in parts { not part.ignores_case } {
+    key_bytes(parts, small) == unfolded_bytes(parts, small)
+  } by {
+    folded_key_was_read(parts, small, small)
+  }
+}
+
+spec fn starts_as_read(parts: [Part], key: [Field], small: [Field]) -> Bool {
+  leading_bytes(parts, key) == unfolded_bytes(parts, small)
+    and (spelling_bytes(parts, key).size == 0 or any part in parts { part.ignores_case })
+}
+
+proof fn folded_key_was_read(parts: [Part], key: [Field], small: [Field]) {
+  require is_key(parts, small), folds_to(parts, key, small)
+
+  claim starts_as_read(parts, key, small)
+
+  if parts.size > 0 { folded_key_was_read(parts[1..], key[1..], small[1..]) }
+}
+
 // Bytes as they were before a descending part inverted them.
 spec fn upright(bytes: [u8], is_inverted: Bool) -> [u8] {
   claim result.size == bytes.size
@@ -67,11 +122,11 @@ proof fn escaping_undoes_unescaping(input: [u8]) {
 proof fn field_reads_back(part: Part, field: Field, input: [u8]) {
   spec plain = upright(input, part.order is :descending)
 
-  claim if input.starts_with(part_bytes(part, field)) {
+  claim if input.starts_with(exact_bytes(part, field)) {
     input.size >= field_bytes(field).size and plain[..field_bytes(field).size] == field_bytes(field)
   }
 
-  claim if input.starts_with(part_bytes(part, field)) {
+  claim if input.starts_with(exact_bytes(part, field)) {
     match field {
       :text(text) =>
         unescaped(plain) == some(text.bytes) and escaped_size(plain) == field_bytes(field).size
@@ -95,7 +150,7 @@ proof fn field_was_written(part: Part, field: Field, input: [u8]) {
     else => written.size <= plain.size and big_endian(plain[..written.size]) == big_endian(written)
   }
 
-  claim if is_found { input.starts_with(part_bytes(part, field)) }
+  claim if is_found { input.starts_with(exact_bytes(part, field)) }
 
   escaping_undoes_unescaping(plain)
   if written.size <= plain.size { big_endian_order(plain[..written.size], written) }
