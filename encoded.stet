@@ -1,5 +1,5 @@
 // The words for a tree whose keys were all encoded from fields. Nothing here is compiled.
-import ./keys { Field, Part, bytes_compare_as_fields_do, is_key, key_bytes }
+import ./keys { Field, Part, is_key, key_bytes, whole_keys_compare }
 import ./tree/tree { Tree }
 
 pub spec fn has_encoded_keys<V: Owned>(tree: Tree<V>, parts: [Part]) -> Bool {
@@ -19,8 +19,8 @@ internal proof fn keys_stay_apart(parts: [Part], key: [Field]) {
         and not key_bytes(parts, other).starts_with(key_bytes(parts, key))
     }
   } by {
-    bytes_compare_as_fields_do(parts, key, other)
-    bytes_compare_as_fields_do(parts, other, key)
+    whole_keys_compare(parts, key, other)
+    whole_keys_compare(parts, other, key)
   }
 }
 

@@ -1,7 +1,7 @@
 // Rules about several calls, which this file makes as a caller would. It's only here for its
 // proofs.
 import ./encoded { keys_stay_apart }
-import ./keys { bytes_compare_as_fields_do, is_key }
+import ./keys { is_key, whole_keys_compare }
 import ./selection { conditions_suit }
 import ./tuplemap {
   Bound, Condition, Direction, Field, Part, Scan, TupleMap, comes_sooner, is_within,
@@ -160,7 +160,8 @@ proof fn order_is_strict(parts: [Part], key: [Field]) {
     }
   } by {
     // Keys are ordered as their bytes are.
-    bytes_compare_as_fields_do(parts, key, other)
+    whole_keys_compare(parts, key, other)
+    whole_keys_compare(parts, other, key)
   }
 }
 

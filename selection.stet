@@ -7,8 +7,9 @@ part selection_bytes, selection_rules
 import ./allowed { Allowed, Listed }
 import ./encoded { encodings_stay_apart, has_encoded_keys, is_encoded }
 import ./keys {
-  Field, Kind, Mismatch, Part, bytes_compare_as_fields_do, bytes_compare_as_values_do, encode_field,
-  fields_stay_apart, is_field, is_key, is_less, key_bytes, part_bytes, starts_with_field,
+  Field, Kind, Mismatch, Part, bytes_compare_as_values_do, encode_field, fields_stay_apart, folded,
+  is_field, is_key, is_less, key_bytes, leading_bytes, part_bytes, spelling_bytes,
+  starts_with_field, ties, whole_keys_compare,
 }
 import ./spellings { Spellings }
 import ./tree/prefixes { agree, alike_sort_together, begins }
@@ -41,8 +42,26 @@ pub fn Selection.spelled_as(parts: [Part], leading: [Field]) -> Selection {
 
   require leading.size <= parts.size
 
+  claim result.parts == parts
+  claim every key: List<Field> {
+    if is_key(parts, key) and ties(parts, key, leading) {
+      result.matches(key_bytes(parts, key)) == identical(key[..leading.size], leading)
+    }
+  } by {
+    result.matches_what_it_allows()
+  }
+
+  claim never panics
+  claim terminates
+
   var spellings = Spellings()
   for position in 0..leading.size {
+    invariant every key: List<Field> {
+      if is_key(parts, key) and ties(parts, key, leading) {
+        spellings.holds(key) == every i in 0..position { identical(key[i], leading[i]) }
+      }
+    }
+
     if parts[position].ignores_case { spellings.limit(position, leading[position..position + 1]) }
   }
 
@@ -57,7 +76,7 @@ pub fn Selection.new(parts: [Part], conditions: [Condition]) -> Selection fails 
   claim if succeeds {
     result.parts == parts and every key: List<Field> {
       if is_key(parts, key) {
-        result.matches(key_bytes(parts, key)) == meets_all(key, conditions)
+        result.matches(key_bytes(parts, key)) == meets_all(parts, key, conditions)
       }
     }
   }
@@ -71,6 +90,11 @@ pub fn Selection.new(parts: [Part], conditions: [Condition]) -> Selection fails 
   for position, condition in conditions {
     invariant allowed.size == position and conditions_suit(parts, conditions[..position])
     invariant every i in 0..position { stands_for(allowed[i], conditions[i], parts[i]) }
+    invariant every key: List<Field> {
+      if is_key(parts, key) {
+        spellings.holds(key) == is_spelled_as_listed(parts, key, conditions[..position])
+      }
+    }
 
     allowed.push(condition.allowed(parts[position], position))
     if parts[position].ignores_case and condition is :one_of(values) {
@@ -91,7 +115,8 @@ fn Selection.allowing(
   claim result.parts == parts
   claim every key: List<Field> {
     if is_key(parts, key) {
-      result.matches(key_bytes(parts, key)) == is_allowed(key, parts, old allowed)
+      result.matches(key_bytes(parts, key))
+        == (is_allowed(key, parts, old allowed) and (old spellings).holds(key))
     }
   } by {
     result.matches_what_it_allows()
@@ -136,7 +161,8 @@ fn allowed_among(part: Part, position: Int, values: List<Field>) -> Allowed fail
   prove every field: Field {
     every value in values {
       if field.kind() == part.kind {
-        (part_bytes(part, value) == part_bytes(part, field)) == identical(value, field)
+        (part_bytes(part, value) == part_bytes(part, field))
+          == identical(folded(part, value), folded(part, field))
       }
     }
   } by {
@@ -173,7 +199,7 @@ fn Limit.cut(self, part: Part, position: Int, outer: Side, inner: Side) -> Cut f
     if succeeds and outer != inner and field.kind() == part.kind {
       is_lower = (outer is :before) == (part.order is :ascending)
       (is_past(part_bytes(part, field), result.prefix, result.side) == (outer is :before))
-        == if is_lower { @is_below(field) } else { @is_above(field) }
+        == if is_lower { @is_below(part, field) } else { @is_above(part, field) }
     }
   } by {
     if self is (:including(value) | :excluding(value)) {
@@ -254,8 +280,13 @@ data Miss { field: [u8], position: Size, offset: Size }
 fn Selection.first_miss(self, bytes: [u8]) -> Miss? {
   proved require is_encoded(@parts, bytes)
 
-  claim (result is none) == @matches(bytes)
-  claim if result is some(miss) { @is_miss(miss, bytes) }
+  claim every key: List<Field> {
+    if is_key(@parts, key) and key_bytes(@parts, key) == bytes {
+      (result is none) == is_allowed(key, @parts, @allowed)
+    }
+  }
+
+  claim if result is some(miss) { @is_miss(miss, bytes) and not @matches(bytes) }
   claim never panics
   claim terminates
 

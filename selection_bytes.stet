@@ -1,12 +1,12 @@
 // What a selection matches as bytes, and why its skips pass no match. Nothing here is compiled.
 part of selection
 
-// Whether these are the bytes of a key whose fields are all allowed.
+// Whether these are the bytes of a key whose fields are all allowed, as they're spelled.
 pub spec fn Selection.matches(self, bytes: [u8]) -> Bool {
   opaque
 
   any key: List<Field> {
-    key_bytes(@parts, key) == bytes and is_allowed(key, @parts, @allowed)
+    key_bytes(@parts, key) == bytes and is_allowed(key, @parts, @allowed) and @spellings.holds(key)
   }
 }
 
@@ -23,7 +23,8 @@ spec fn is_allowed(key: [Field], parts: [Part], allowed: [Allowed]) -> Bool {
 proof fn Selection.matches_what_it_allows(self) {
   claim every key: List<Field> {
     if is_key(@parts, key) {
-      @matches(key_bytes(@parts, key)) == is_allowed(key, @parts, @allowed)
+      @matches(key_bytes(@parts, key))
+        == (is_allowed(key, @parts, @allowed) and @spellings.holds(key))
     }
   } by {
     prove every other: List<Field> {
@@ -31,16 +32,34 @@ proof fn Selection.matches_what_it_allows(self) {
         identical(other, key)
       }
     } by {
-      bytes_compare_as_fields_do(@parts, other, key)
+      whole_keys_compare(@parts, other, key)
     }
   }
 }
 
-// Whether the bytes that are allowed are just those of the fields that meet the condition.
+// Whether the bytes that are allowed are just those of the fields that meet the condition in
+// some spelling.
 spec fn stands_for(allowed: Allowed, condition: Condition, part: Part) -> Bool {
   allowed.is_of(part) and every field: Field {
     if field.kind() == part.kind {
-      allowed.holds(part_bytes(part, field)) == condition.is_met_by(field)
+      allowed.holds(part_bytes(part, field)) == condition.is_nearly_met_by(part, field)
+    }
+  }
+}
+
+spec fn Condition.is_nearly_met_by(self, part: Part, field: Field) -> Bool {
+  if part.ignores_case and self is :one_of(values) {
+    any value in values { identical(folded(part, value), folded(part, field)) }
+  } else {
+    @is_met_by(part, field)
+  }
+}
+
+// Whether each of a key's fields that ignores case and has a list is in that list.
+spec fn is_spelled_as_listed(parts: [Part], key: [Field], conditions: [Condition]) -> Bool {
+  conditions.size <= parts.size and conditions.size <= key.size and every i in 0..conditions.size {
+    if parts[i].ignores_case and conditions[i] is :one_of(_) {
+      conditions[i].is_met_by(parts[i], key[i])
     }
   }
 }
@@ -57,7 +76,8 @@ spec fn blames(mismatch: Mismatch, position: Int, part: Part, kind: Kind?) -> Bo
 spec fn starts_part(parts: [Part], position: Int, bytes: [u8], offset: Int) -> Bool {
   0 <= position <= parts.size and 0 <= offset <= bytes.size and every key: List<Field> {
     if is_key(parts, key) and agree(key_bytes(parts, key), bytes, offset) {
-      key_bytes(parts, key)[offset..] == key_bytes(parts[position..], key[position..])
+      key_bytes(parts, key)[offset..]
+        == leading_bytes(parts[position..], key[position..]) + spelling_bytes(parts, key)
     }
   }
 }

@@ -2,33 +2,39 @@
 part of selection
 
 // Whether each of a key's fields meets the condition at its position, if there is one.
-pub spec fn meets_all(key: [Field], conditions: [Condition]) -> Bool {
-  conditions.size <= key.size and every i in 0..conditions.size { conditions[i].is_met_by(key[i]) }
+pub spec fn meets_all(parts: [Part], key: [Field], conditions: [Condition]) -> Bool {
+  conditions.size <= key.size
+    and conditions.size <= parts.size
+    and every i in 0..conditions.size { conditions[i].is_met_by(parts[i], key[i]) }
 }
 
-pub spec fn Condition.is_met_by(self, field: Field) -> Bool {
+pub spec fn Condition.is_met_by(self, part: Part, field: Field) -> Bool {
   opaque
 
   match self {
     :any => true
     :one_of(values) => any value in values { identical(value, field) }
-    :between(lower, upper) => lower.is_below(field) and upper.is_above(field)
+    :between(lower, upper) => lower.is_below(part, field) and upper.is_above(part, field)
   }
 }
 
-spec fn Limit.is_below(self, field: Field) -> Bool {
+spec fn Limit.is_below(self, part: Part, field: Field) -> Bool {
+  small = folded(part, field)
   match self {
     :unbounded => true
-    :including(value) => identical(value, field) or is_less(value, field)
-    :excluding(value) => is_less(value, field)
+    :including(value) =>
+      identical(folded(part, value), small) or is_less(folded(part, value), small)
+    :excluding(value) => is_less(folded(part, value), small)
   }
 }
 
-spec fn Limit.is_above(self, field: Field) -> Bool {
+spec fn Limit.is_above(self, part: Part, field: Field) -> Bool {
+  small = folded(part, field)
   match self {
     :unbounded => true
-    :including(value) => identical(value, field) or is_less(field, value)
-    :excluding(value) => is_less(field, value)
+    :including(value) =>
+      identical(folded(part, value), small) or is_less(small, folded(part, value))
+    :excluding(value) => is_less(small, folded(part, value))
   }
 }
 

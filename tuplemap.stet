@@ -9,7 +9,10 @@ pub module
 part tuplemap_rules
 
 import ./encoded { has_encoded_keys, keys_stay_apart }
-import ./keys { bytes_compare_as_fields_do, comes_before, is_key, is_leading, key_bytes }
+import ./keys {
+  bytes_compare_as_fields_do, comes_before, is_key, is_leading, key_bytes, leading_bytes, precedes,
+  ties, whole_keys_compare,
+}
 import ./selection { Selection, conditions_suit, explains_conditions, meets_all }
 import ./tree/nodes
 import ./tree/tree { Cut, Side, Tree, Walk, far_side, is_past, near_side }
@@ -199,7 +202,7 @@ pub Scan<V> is Iterator {
     item = try @selection.next_match(edit @walk)
     key = keys.decode(@parts, item.key) else panic("the tree only has keys that were encoded")
     proof keys_stay_apart(@parts, key)
-    proof cuts_fall_between_keys(@parts, key)
+    proof cuts_fall_beside_a_key(@parts, key)
     Entry { key, value: item.value }
   }
 }
@@ -312,7 +315,7 @@ pub fn TupleMap.select(
 
   selected = Selection(@parts, conditions)
   start = if after is some(key) {
-    proof if is_key(@parts, key) { cuts_fall_between_keys(@parts, key) }
+    proof if is_key(@parts, key) { cuts_fall_beside_a_key(@parts, key) }
     Cut { prefix: keys.encode(@parts, key), side: far_side(direction) }
   } else {
     Cut { prefix: [], side: near_side(direction) }
@@ -351,6 +354,8 @@ fn TupleMap.scan(
   direction: Direction,
 ) -> Scan<V> {
   from self, selected
+
+  proved require selected.parts == @parts
 
   (start, end) = if direction is :forwards { (first, last) } else { (last, first) }
   Scan { parts: @parts, walk: @tree.walk(start, end, direction), selection: selected }

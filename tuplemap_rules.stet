@@ -24,7 +24,7 @@ pub spec fn TupleMap.keeps_others(self, before: TupleMap<V>, key: [Field]) -> Bo
 
 // Whether the map has this key, and it meets the conditions.
 pub spec fn TupleMap.selects(self, key: [Field], conditions: [Condition]) -> Bool {
-  @value_of(key) is not none and meets_all(key, conditions)
+  @value_of(key) is not none and meets_all(@parts, key, conditions)
 }
 
 // Whether this key is one of those that the scan has still to give.
@@ -38,7 +38,7 @@ pub spec fn Scan.direction(self) -> Direction { @walk.direction }
 
 // Whether a scan in this direction comes to `a` before `b`.
 pub spec fn comes_sooner(parts: [Part], a: [Field], b: [Field], direction: Direction) -> Bool {
-  if direction is :forwards { comes_before(parts, a, b) } else { comes_before(parts, b, a) }
+  if direction is :forwards { precedes(parts, a, b) } else { precedes(parts, b, a) }
 }
 
 // The value that the scan's map has under a key, if any.
@@ -68,7 +68,7 @@ pub spec fn Bound.is_refused_for(self, mismatch: Mismatch, parts: [Part]) -> Boo
   }
 }
 
-// A key that starts with a bound's fields comes neither before nor after them.
+// A key that ties with a bound's fields comes neither before nor after them.
 pub spec fn is_within(parts: [Part], key: [Field], start: Bound, end: Bound) -> Bool {
   has_started = match start {
     :unbounded => true
@@ -85,7 +85,7 @@ pub spec fn is_within(parts: [Part], key: [Field], start: Bound, end: Bound) -> 
 
 // The cuts on each side of some fields' bytes split the keys as comparing with those fields does.
 proof fn cuts_fall_between_keys(parts: [Part], leading: [Field]) {
-  spec prefix = key_bytes(parts, leading)
+  spec prefix = leading_bytes(parts, leading)
 
   require is_leading(parts, leading)
 
@@ -94,10 +94,30 @@ proof fn cuts_fall_between_keys(parts: [Part], leading: [Field]) {
       bytes = key_bytes(parts, key)
       is_past(bytes, prefix, :before) == not comes_before(parts, key, leading)
         and is_past(bytes, prefix, :after) == comes_before(parts, leading, key)
-        and identical(key[..leading.size], leading)
+        and ties(parts, key, leading)
           == not (comes_before(parts, key, leading) or comes_before(parts, leading, key))
     }
   } by {
     bytes_compare_as_fields_do(parts, key, leading)
+  }
+}
+
+// The cuts on each side of a whole key's bytes have just that key between them.
+proof fn cuts_fall_beside_a_key(parts: [Part], middle: [Field]) {
+  spec prefix = key_bytes(parts, middle)
+
+  require is_key(parts, middle)
+
+  claim every key: List<Field> {
+    if is_key(parts, key) {
+      bytes = key_bytes(parts, key)
+      is_past(bytes, prefix, :before) == not precedes(parts, key, middle)
+        and is_past(bytes, prefix, :after) == precedes(parts, middle, key)
+        and prefix.less(bytes) == precedes(parts, middle, key)
+        and bytes.less(prefix) == precedes(parts, key, middle)
+    }
+  } by {
+    whole_keys_compare(parts, key, middle)
+    whole_keys_compare(parts, middle, key)
   }
 }
