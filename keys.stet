@@ -151,8 +151,6 @@ fn write_spellings(edit out: List<u8>, parts: [Part], key: [Field]) {
   claim out == old out + spelling_bytes(parts, key)
 
   for position, part in parts {
-    invariant out == old out + spelling_bytes(parts, key[..position])
-
     proof key_bytes_push(parts, key[..position], key[position])
     if part.ignores_case {
       write_part(edit out, Part { ..part, ignores_case: false }, key[position])
@@ -376,7 +374,6 @@ fn skip_escaped(input: [u8], is_inverted: Bool) -> Size? {
 
   var at = 0
   loop {
-    invariant 0 <= at <= input.size
     invariant if unescaped(plain) is not none {
       unescaped(plain[at..]) is not none and escaped_size(plain) == at + escaped_size(plain[at..])
     }

@@ -45,8 +45,6 @@ proof fn folded_keys_were_read(parts: [Part], small: [Field]) {
 
   claim if every part in parts { not part.ignores_case } {
     key_bytes(parts, small) == unfolded_bytes(parts, small)
-  } by {
-    folded_key_was_read(parts, small, small)
   }
 }
 

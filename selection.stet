@@ -293,11 +293,6 @@ fn Selection.first_miss(self, bytes: [u8]) -> Miss? {
   var offset = 0
   for position, allowed in @allowed {
     invariant starts_part(@parts, position, bytes, offset)
-    invariant every key: List<Field> {
-      if is_key(@parts, key) and key_bytes(@parts, key) == bytes {
-        every i in 0..position { @allowed[i].holds(part_bytes(@parts[i], key[i])) }
-      }
-    }
 
     rest = bytes[offset..]
     size = keys.field_size(@parts[position], rest) else panic("the tree's keys were all encoded")

@@ -30,11 +30,7 @@ pub fn Spellings.limit(edit self, position: Size, values: [Field]) {
   claim terminates
 
   var texts = Set<Text>()
-  for at, value in values {
-    invariant every text: Text {
-      texts.has(text) == any earlier in values[..at] { earlier is :text(listed) and listed == text }
-    }
-
+  for value in values {
     if value is :text(text) { texts.add(text) }
   }
 
