@@ -24,6 +24,11 @@ fn main() {
   high_scores: List<Condition> = [:any, :between(:including(:int(10)), :unbounded)]
   for entry in players.select(high_scores) { Console.print(entry.value) }  // Cy, and then Bo
   Console.print("{players.remove_selected(high_scores)} removed")  // 2 removed
+
+  // By name, whether its letters are capital or small.
+  var people = TupleMap<Text>.new([Part { kind: :text, ignores_case: true }])
+  for name in ["Zoe", "de Vries", "Ann"] { people.put([:text(name)], name) }
+  for entry in people.entries() { Console.print(entry.value) }  // Ann, de Vries, and then Zoe
 }
 ```
 
@@ -43,6 +48,17 @@ A key is a list with one field for each part. Any part can be `:descending`.
 
 A call fails with a `Mismatch` if it's given the wrong number of fields, or one of the wrong kind. To use the sortable bytes without the map, import the package's `keys` module, which has `encode`, `encode_leading` and `decode`.
 
+### Sorting without regard to case
+`Part { kind: :text, ignores_case: true }` sorts as if each of A to Z were its small letter. **Only those 26 letters are affected.** Every other character still goes by its UTF-8 bytes, so "Ö" is before "é", and both are after "z". Such a part can be descending, and in any position. No other kind can ignore case.
+
+- **Order, bounds and limits ignore case.** ("ann", 1) is before ("Ann", 2), and a bound or a limit of "ann" includes or excludes "Ann" too.
+- **Keys keep their spelling.** "Ann" and "ann" are two keys, and each comes back as it was put. Keys that tie in every part are next to each other, in the order that ordinary text parts would give them.
+- **Matching is exact.** `get`, `has`, `remove`, `starting_with` and `:one_of` don't take "ann" for "Ann". To find every spelling, use a range or a pair of limits from "ann" to "ann".
+
+To read such a map in pages, use `select` with `after`, since a range that excludes the last key also excludes its other spellings.
+
+In the sortable bytes, such a text is in small letters, and its spelling follows the last part. `encode_leading` leaves the spellings out, even if it's given every field.
+
 ## Calls
 | Call | What it does |
 |-|-|
@@ -53,7 +69,7 @@ A call fails with a `Mismatch` if it's given the wrong number of fields, or one 
 | `clear()` | Removes every key, and frees the memory |
 | `size()`, `is_empty()` | Counts the keys |
 | `entries()` | Scans the whole map |
-| `starting_with(leading)` | Scans the keys with these leading fields. A field is matched whole |
+| `starting_with(leading)` | Scans the keys with these leading fields. A field is matched whole, and with its case |
 | `range(start, end)` | Scans between two bounds |
 | `select(conditions)` | Scans the keys whose fields all meet their conditions |
 | `node_counts()` | Says how many nodes there are of each size |
@@ -68,7 +84,7 @@ A selection has a `Condition` for each part, in the parts' order. If it has fewe
 | Condition | The fields that meet it |
 |-|-|
 | `:any` | All |
-| `:one_of(fields)` | Those listed, each matched whole. The list can be in any order, and have repeats. An empty one matches nothing |
+| `:one_of(fields)` | Those listed, each matched whole and with its case. The list can be in any order, and have repeats. An empty one matches nothing |
 | `:between(lower, upper)` | Those within both limits. A `Limit` is `:including(field)`, `:excluding(field)` or `:unbounded`. Limits that cross match nothing |
 
 Unlike a range's bounds, limits go by the kind's ascending order, so **`lower` is the lesser value, even on a descending part.** Floats are ordered as they are in keys, so a lower limit of 0.0 leaves out -0.0, and with no upper limit it takes in NaN.
@@ -95,6 +111,8 @@ bench/main.stet times keys of a region, a date and a name, in random order. With
 
 A scan is slower than a SortedMap's, mostly because it decodes each key into a new list.
 
+A text that ignores case is stored twice. With both texts of those keys ignoring case, `put`, `get` and `remove` take up to a fifth longer, and a scan half as long again. On such a part, `starting_with` and `:one_of` also decode and pass over the keys that have the same text in another spelling.
+
 bench/selections.stet times two million keys: 20 regions, 1,000 days and 100 names.
 
 | Job | Time |
@@ -111,14 +129,15 @@ A selection skips the stretches of keys that can't match. Where there are none, 
 
 ## What's proved
 For every list of parts, and every key that matches it:
-- Keys' bytes sort exactly as the keys do part by part, including negative numbers, descending parts and zero bytes in text.
+- Keys' bytes sort exactly as the keys do part by part, including negative numbers, descending parts and zero bytes in text. A part that ignores case compares as if A to Z, and nothing else, were in small letters, and its case only decides between keys that tie in every part.
 - A key's bytes decode to that same key, and two different keys never have the same bytes. `decode` refuses all other bytes, and never panics or hangs on them.
-- A key's bytes start with those of some leading fields exactly when the key starts with those fields, and otherwise sort on the correct side of them.
+- A key's bytes start with those of some leading fields exactly when the key starts with those fields (in any spelling, where a part ignores case), and otherwise sort on the correct side of them.
+- If no part ignores case, keys compare with their case, only the same fields tie, and no spellings are added to the bytes.
 
 And of the map, after any series of calls:
 - **Lookups.** `get` and `has` find the last value that was put under a key, until it's removed or the map is cleared. `put` and `remove` return the value that the key had. They change no other key, and nor does changing a value in place.
 - **Size.** `size` goes up by one for a new key, and down by one for a removed key. It's 0, and `is_empty` is true, exactly when the map has no keys.
-- **Scans.** `entries`, `starting_with` and `range` give every key within their bounds, once, and no other. The keys come in part-by-part order, each just as it was inserted and with its own value.
+- **Scans.** `entries`, `starting_with` and `range` give every key within their bounds, once, and no other. The keys come in the order above, each just as it was inserted and with its own value. Where a part ignores case, bounds and limits do too, while leading fields and listed values match only their own spelling.
 - **Selections.** `select` gives every key that meets all of its conditions, once, and no other, in order and with its own value. Resumed after any key, it gives just those beyond that key. Its pages, joined, give the same as one scan, wherever they end.
 - **Backwards.** Each of the four scans gives exactly the same entries backwards, in reverse.
 - **Removing by a selection.** `remove_selected` removes exactly the keys that `select` would have given, and the others keep their values. It returns what `size` went down by.
@@ -140,4 +159,4 @@ The claims are beside each call in tuplemap.stet, in the words that tuplemap_rul
 - That a selection skips anything at all. It's only proved never to skip a match.
 - How much memory is allocated: that a map stops growing while keys come and go, and that `clear` keeps none.
 
-The tests also compare the map with a plain sorted list, and check the tree's shape as keys come and go. test/large.stet runs up to two million keys, a tree that's 5,000 nodes deep, and keys with 10 MB of zero bytes. It makes enough short scans, pages and selections to notice if each went through the whole map. test/importer.sh releases and runs the example above, in a project of its own.
+The tests also compare the map with a plain sorted list, and check the tree's shape as keys come and go. test/large.stet runs up to two million keys, a tree that's 5,000 nodes deep, keys with 10 MB of zero bytes, and 65,536 spellings of one word. It makes enough short scans, pages and selections to notice if each went through the whole map. test/importer.sh releases and runs the example above, in a project of its own.

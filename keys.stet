@@ -288,7 +288,8 @@ fn is_spelling_of(spelled: Field, small: Field) -> Bool {
   spelled is :text(text) and small is :text(expected) and text.lower_ascii() == expected
 }
 
-// Returns the field that the input starts with, and how many bytes it took.
+// Returns the field that the input starts with, and how many bytes it took. This and `read_escaped`
+// are inline for the speed of scans.
 inline fn read_field(part: Part, input: [u8]) -> (Field, Size)? {
   claim if result is some((field, size)) {
     field.kind() == part.kind and size <= input.size and input[..size] == exact_bytes(part, field)

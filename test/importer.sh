@@ -21,4 +21,4 @@ if echo "$report" | grep '^Proved'; then
 fi
 
 out/main > printed
-printf 'Cy\nBo 30\nAnn -5\nCy\nBo\n2 removed\n' | diff - printed
+printf 'Cy\nBo 30\nAnn -5\nCy\nBo\n2 removed\nAnn\nde Vries\nZoe\n' | diff - printed
