@@ -131,27 +131,28 @@ A selection skips the stretches of keys that can't match. Where there are none, 
 For every list of parts, and every key that matches it:
 - Keys' bytes sort exactly as the keys do part by part, including negative numbers, descending parts and zero bytes in text. A part that ignores case compares as if A to Z, and nothing else, were in small letters, and its case only decides between keys that tie in every part.
 - A key's bytes decode to that same key, and two different keys never have the same bytes. `decode` refuses all other bytes, and never panics or hangs on them.
-- A key's bytes start with those of some leading fields exactly when the key starts with those fields (in any spelling, where a part ignores case), and otherwise sort on the correct side of them.
-- If no part ignores case, keys compare with their case, only the same fields tie, and no spellings are added to the bytes.
+- A key's bytes start with what `encode_leading` gives for some fields exactly when the key starts with those fields. Where a part ignores case, any spelling counts. Every other key's bytes sort before or after, as the key does.
+- If no part ignores case, every text sorts by its own UTF-8 bytes, and no spelling is added to a key's bytes.
 
 And of the map, after any series of calls:
 - **Lookups.** `get` and `has` find the last value that was put under a key, until it's removed or the map is cleared. `put` and `remove` return the value that the key had. They change no other key, and nor does changing a value in place.
 - **Size.** `size` goes up by one for a new key, and down by one for a removed key. It's 0, and `is_empty` is true, exactly when the map has no keys.
 - **Scans.** `entries`, `starting_with` and `range` give every key within their bounds, once, and no other. The keys come in the order above, each just as it was inserted and with its own value. Where a part ignores case, bounds and limits do too, while leading fields and listed values match only their own spelling.
-- **Selections.** `select` gives every key that meets all of its conditions, once, and no other, in order and with its own value. Resumed after any key, it gives just those beyond that key. Its pages, joined, give the same as one scan, wherever they end.
+- **Selections.** `select` gives every key that meets all of its conditions, once, and no other, in order and with its own value. Resumed after any key, it gives just those beyond that key. If the map doesn't change between pages, together they give the same as one scan, wherever each ends.
 - **Backwards.** Each of the four scans gives exactly the same entries backwards, in reverse.
 - **Removing by a selection.** `remove_selected` removes exactly the keys that `select` would have given, and the others keep their values. It returns what `size` went down by.
 - **Nodes.** A node changes size at exactly the numbers above, and keeps all of its children when it does. None is ever below the threshold for its size, so none is empty. Every node can be reached from the root and has a key below it, so a map with no keys has no nodes. `node_counts` counts each node once, under its own size.
-- **Reuse.** A removed key or node gives up its place, and the map only makes a new place when all those of its kind are in use.
-- **Refusals.** Each call that takes fields or conditions fails exactly when they don't match the parts, and then leaves the map as it was. Its `Mismatch` has the true number of parts and of what was given, or else the first part that was given a wrong kind. Conditions are checked before a key to resume after.
-- **No crashes.** Every call of the map's, each step of a scan, and encoding a key always finish, and never panic. So none of the checks that they still make at run time can fail.
+- **Reuse.** A removed key leaves a free slot for a later key, and a removed node for a later node of its size. The map only adds a slot when no such one is free.
+- **Refusals.** Each call that takes fields or conditions fails exactly when they don't match the parts, and then leaves the map as it was. Its `Mismatch` says how many were expected and how many were given, or else names the first part that was given a wrong kind. Conditions are checked before a key to resume after. If both of a range's bounds are wrong, it describes one of them.
+- **No crashes.** Every call of the map's, each step of a scan, and encoding a key always finish, and never panic.
 
 The claims are beside each call in tuplemap.stet, in the words that tuplemap_rules.stet, selection_rules.stet and keys_order.stet define. proved.stet has those about several calls, and tree/nodes.stet those about sizes. The tree's proofs start from tree/shape.stet.
 
 ### Where the proofs stop
-- Stet proves generic code for one type at a time. The proofs about keys and nodes involve no values, and so hold for every map. The rest are checked for three types of value: Int, Text, and an optional record with a text, floats and a Map in it. The code is the same for any other, and never looks inside a value. A claim on a function of yours that calls the map is proved for your own type, which adds about 20 seconds to a first release, or a minute if it selects and removes.
+- Stet proves generic code for one type at a time. The proofs about keys and nodes involve no values, and so hold for every map. The rest are checked for three types of value: Int, Text, and an optional record with a text, floats and a Map in it. The code is the same for any other, and never looks inside a value. A claim on a function of yours that calls the map is proved for your own type, along with the map's own claims. On four cores, that adds nearly two minutes to a release with an empty cache, as on a new CI machine. After that, another type adds about 20 seconds.
 - A module that says `must not panic` can't use the map, since its release is refused for the checks that the map still makes at run time. Write `claim never panics` on your function instead, which Stet can prove. `must only panic explicitly` works too.
-- They suppose that memory doesn't run out, and say nothing about speed.
+- Making a `Part` panics if it ignores case and isn't `:text`. If your parts come from outside input, check that first.
+- The proofs suppose that memory doesn't run out, and say nothing about speed.
 - Every NaN counts as the same key, so a NaN comes back as a NaN, but perhaps with other bits.
 
 ## What's only tested
