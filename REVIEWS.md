@@ -19,3 +19,22 @@ README.md or NOTES.md names each of these, but they could hurt a user. The worst
 4. **An open upper limit takes in NaN.** With the float keys -0.0, 0.0, 5.0 and NaN, removing those above 100.0 removes NaN. And "at least 0.0" leaves out -0.0.
 5. **`ignores_case` on another kind ends the program.** If the kind is chosen at run time, as from a user's schema, `:int` stops it with "The value doesn't meet its type's `where` clause". There's no `Mismatch` to catch.
 6. **A refused `put` drops a value that can't be copied.** Putting one under a key with too few fields gives only the `Mismatch`.
+
+## 2027-01-08, a second review, at a6cd42d
+**No bug found.**
+
+### What I tried
+I looked where the review above didn't, again from projects that imported the package.
+- **Other builds.** 150 random maps of 6,000 puts each, against a sorted list with its own comparisons, in development, optimized, JavaScript and Wasm builds. Each map had every scan in both directions, lists of up to 300 values, pages and removals. The keys included numbers around 2^53, several NaNs, U+FEFF and characters beyond U+FFFF. All four builds gave the right answers and the same bytes. Forty maps of 160,000 puts were right too, in the optimized build.
+- **The version before parts could ignore case** (b1e764d). On 150 maps of ordinary parts, it gave the same bytes, answers and node counts as today's. Lookups, changes, scans and pages each take within 5% as many instructions as they did.
+- **Every date and every character,** ascending and descending. All came back, the dates were in order, and ignoring case changed just 26 characters.
+- **The promise on a selection's speed,** in about 45 settings, with flags, boxes of floats, parts that ignore case, and numbers that differ only in their high bits. It took at most about twice as long as filtering by hand, except as in 2 below.
+- **Memory.** 30 million puts, with old keys removed by a selection, abandoned scans and refused calls, peaked at 25 MB. One million took 24 MB.
+- **Other uses.** Values with a cleanup each ran it once, as soon as they were replaced, removed or cleared. I also tried empty and 32 KB values, a map as a constant, a scan that outlives its conditions, removing by a key that's held in the map, parallel readers, and four cores writing through a lock.
+
+### For the owner to decide
+The six above still stand. These could hurt a user too, and the worst is first.
+1. **Each page pays for its whole list again.** Put the texts "Name 0" to "Name 199999", and select one of all of them, shuffled. One scan takes 0.12 s, but 1,000 pages of 200 took **109 s**. README says to prefer long pages, so I didn't count it as a bug. But a caller whose page size is fixed can't prepare a list just once.
+2. **A selection can take more than twice as long as filtering by hand.** With 200,000 texts that share their first 350 bytes, selecting one of all of them took 1.1 s. Building a Set and filtering took 0.3 s. With lists on eight parts that all ignore case, it took two to three times as long as by hand.
+3. **The usual way to search by first letters fails at "Z", on a part that ignores case.** That way adds one to the last letter, as in "A" included to "B" excluded. With "Zoe" and "zed" in the map, "Z" to "[" silently gives nothing, since "[" is before "z". That's the order that the ticket asks for, and "z" to "{" gives both. README doesn't warn that such bounds have to be made from small letters.
+4. **Without the map, bounds that are made by `encode` miss spellings.** On a part that ignores case, the bytes of "Ann" are below those of "ann", so a store that's scanned from `encode` of "ann" leaves out "Ann". README describes `encode_leading`, but doesn't say that bounds need it even when they have every field.
