@@ -566,3 +566,46 @@ test "leading fields and listed values match only their own spelling" {
   expect values(map.select([texts(["East", "EAST"])])) == [2, 4]
   expect map.remove_selected([texts(["east"])]) == 2 and values(map.entries()) == [2, 4]
 }
+
+// Adds values that no drawn key has to each list, so that the conditions select the same keys.
+fn lengthened(parts: [Part], conditions: [Condition], count: Size) -> List<Condition> {
+  var longer = copy conditions
+  for position, part in parts[..conditions.size] {
+    if edit longer[position] is :one_of(listed) and not listed.is_empty() {
+      for number in 1000..1000 + count {
+        listed.push(match part.kind {
+          :int => :int(number)
+          :float => :float(F64(number))
+          :bool => listed[0]  // There are no others.
+          :date => date("{number}-01-01")
+          :text => :text("Name {number}")
+          :bytes => :bytes(copy "{number}".bytes)
+        })
+      }
+    }
+  }
+
+  longer
+}
+
+fn bytes_for_a_page(
+  map: TupleMap<Int>,
+  conditions: [Condition],
+  direction: Direction,
+  after: [Field]?,
+) -> Int {
+  sim.bytes_allocated(() => { _ = map.select(conditions, direction, after).get(2) })
+}
+
+// A page that encoded, sorted, hashed or copied a list would need some memory for each value.
+test "a page doesn't pay for its lists" (parts: FewParts, direction: Direction, seed: Int) {
+  var rng = random.new(seed)
+  (map, _) = random_maps(edit rng, parts)
+  for _ in 0..4 {
+    short = model.random_conditions(edit rng, parts)
+    long = lengthened(parts, short, 500)
+    after = if rng.below(2) == 0 { model.random_key(edit rng, parts) } else { none }
+    expect bytes_for_a_page(map, long, direction, after)
+      < bytes_for_a_page(map, short, direction, after) + 500
+  }
+}
