@@ -1,8 +1,7 @@
 # Notes
 
 ## Open questions
-1. Are "Ann" and "ann" one key, in a part that ignores case? The ticket sorts them as equals, but rule 2 says that they stay apart and come back as inserted. So they're two keys, and case settles their order only when no part does.
-2. Should `starting_with` and `:one_of` ignore case too, on such a part? The ticket names order, bounds and limits, and not these. So they still match exactly, as `get` does, and removing one of ("bo") leaves "Bo". A range or a pair of limits from "bo" to "bo" takes in both.
+None.
 
 ## Rules that must always hold
 1. Keys come back in the order that comparing them part by part gives, even with negative numbers, descending parts and zero bytes in text.
@@ -15,6 +14,8 @@
 8. A backwards scan gives exactly the forwards scan's entries, in reverse.
 9. Removing by a selection removes exactly the keys that it would have given, and leaves no node empty or below its threshold.
 10. In every scan, a text part that ignores case sorts as if each of the letters A to Z were its small letter. A map with no such part isn't affected.
+11. Prepared conditions give exactly the entries, or the refusal, that the conditions themselves would give on that map at that moment.
+12. A page with prepared conditions doesn't pay for their lists again, on a map with the parts that they were prepared for.
 
 ## Other rules
 - A refusal counts parts from 0, in its text too, as in "part 0 of a key is text, but was given int". A wrong number of fields is reported before a wrong kind.

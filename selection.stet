@@ -23,8 +23,13 @@ pub type Condition = any | one_of(List<Field>) | between(lower: Limit, upper: Li
 
 pub type Limit = unbounded | including(Field) | excluding(Field)
 
-// The conditions on some leading parts, as the bytes that each allows.
-pub type Selection { pub readonly parts: [Part], allowed: List<Allowed>, spellings: Spellings }
+// The conditions on some leading parts, as the bytes that each allows. It borrows nothing, so it
+// can be kept while a map changes.
+pub type Selection {
+  pub readonly parts: ProofOnly<List<Part>>,
+  allowed: List<Allowed>,
+  spellings: Spellings,
+}
   claim are_of(@allowed, @parts)
 
 pub fn Selection.everything(parts: [Part]) -> Selection {
@@ -33,13 +38,11 @@ pub fn Selection.everything(parts: [Part]) -> Selection {
     if is_key(parts, key) { result.matches(key_bytes(parts, key)) }
   }
 
-  Selection { parts, allowed: [], spellings: Spellings() }
+  Selection { parts: proof_only(parts), allowed: [], spellings: Spellings() }
 }
 
 // Of the keys that sort with these leading fields, selects those that are spelled the same.
 pub fn Selection.spelled_as(parts: [Part], leading: [Field]) -> Selection {
-  from parts
-
   require leading.size <= parts.size
 
   claim result.parts == parts
@@ -65,22 +68,13 @@ pub fn Selection.spelled_as(parts: [Part], leading: [Field]) -> Selection {
     if parts[position].ignores_case { spellings.limit(position, leading[position..position + 1]) }
   }
 
-  Selection { parts, allowed: [], spellings }
+  Selection { parts: proof_only(parts), allowed: [], spellings }
 }
 
 pub fn Selection.new(parts: [Part], conditions: [Condition]) -> Selection fails Mismatch {
-  from parts
-
   claim succeeds == conditions_suit(parts, conditions)
   claim if fails mismatch { explains_conditions(mismatch, parts, conditions) }
-  claim if succeeds {
-    result.parts == parts and every key: List<Field> {
-      if is_key(parts, key) {
-        result.matches(key_bytes(parts, key)) == meets_all(parts, key, conditions)
-      }
-    }
-  }
-
+  claim if succeeds { result.is_for(parts, conditions) }
   claim never panics
   claim terminates
 
@@ -131,11 +125,11 @@ fn Selection.allowing(
         fields.empty_holds_nothing(part_bytes(parts[position], key[position]))
       }
 
-      return Selection { parts, allowed: [:listed(Listed([]))], spellings }
+      return Selection { parts: proof_only(parts), allowed: [:listed(Listed([]))], spellings }
     }
   }
 
-  Selection { parts, allowed, spellings }
+  Selection { parts: proof_only(parts), allowed, spellings }
 }
 
 fn Condition.allowed(self, part: Part, position: Int) -> Allowed fails Mismatch {
@@ -215,10 +209,10 @@ fn Limit.cut(self, part: Part, position: Int, outer: Side, inner: Side) -> Cut f
 }
 
 // Takes a walk on to its next key that matches.
-internal fn Selection.next_match<V: Owned>(self, edit walk: Walk<V>) -> Item<V>? {
+internal fn Selection.next_match<V: Owned>(self, parts: [Part], edit walk: Walk<V>) -> Item<V>? {
   from walk
 
-  proved require has_encoded_keys(walk.tree, @parts)
+  proved require parts == @parts and has_encoded_keys(walk.tree, parts)
 
   claim identical(walk.tree, old walk.tree) and walk.direction == old walk.direction
   claim if result is some(item) {
@@ -252,8 +246,8 @@ internal fn Selection.next_match<V: Owned>(self, edit walk: Walk<V>) -> Item<V>?
 
     spec before = walk
     item = try walk.next()
-    miss = @first_miss(item.key) else {
-      if @spellings.allow(@parts, item.key) { return item }
+    miss = @first_miss(parts, item.key) else {
+      if @spellings.allow(parts, item.key) { return item }
       proof walk.has_fewer_left(before, item.key)
       continue
     }
@@ -277,8 +271,10 @@ internal fn Selection.next_match<V: Owned>(self, edit walk: Walk<V>) -> Item<V>?
 // A field that isn't allowed, with its part's position, and where it starts in its key's bytes.
 data Miss { field: [u8], position: Size, offset: Size }
 
-fn Selection.first_miss(self, bytes: [u8]) -> Miss? {
-  proved require is_encoded(@parts, bytes)
+fn Selection.first_miss(self, parts: [Part], bytes: [u8]) -> Miss? {
+  from bytes
+
+  proved require parts == @parts and is_encoded(parts, bytes)
 
   claim every key: List<Field> {
     if is_key(@parts, key) and key_bytes(@parts, key) == bytes {
@@ -295,7 +291,7 @@ fn Selection.first_miss(self, bytes: [u8]) -> Miss? {
     invariant starts_part(@parts, position, bytes, offset)
 
     rest = bytes[offset..]
-    size = keys.field_size(@parts[position], rest) else panic("the tree's keys were all encoded")
+    size = keys.field_size(parts[position], rest) else panic("the tree's keys were all encoded")
     field = rest[..size]
     proof next_part_starts(@parts, position, bytes, offset, field)
     if not allowed.has(field) { return Miss { field, position, offset } }
@@ -321,8 +317,8 @@ fn Selection.target_for(self, miss: Miss, direction: Direction, bytes: ProofOnly
 // few at a time needs little memory, and their nodes are still in the cache.
 const batch_size = 64
 
-internal fn Selection.remove_from<V: Owned>(self, edit tree: Tree<V>) {
-  proved require has_encoded_keys(tree, @parts)
+internal fn Selection.remove_from<V: Owned>(self, parts: [Part], edit tree: Tree<V>) {
+  proved require parts == @parts and has_encoded_keys(tree, parts)
 
   claim @only_loses_matches(old tree, tree)
   claim every key: List<u8> { not (@matches(key) and tree.has_key(key)) }
@@ -338,7 +334,7 @@ internal fn Selection.remove_from<V: Owned>(self, edit tree: Tree<V>) {
 
     decreases tree.size()
 
-    batch = @batch_after(tree, start)
+    batch = @batch_after(parts, tree, start)
     last = batch.last() else return
     proof encodings_stay_apart(@parts, last)
     remove_each(edit tree, batch)
@@ -347,8 +343,13 @@ internal fn Selection.remove_from<V: Owned>(self, edit tree: Tree<V>) {
 }
 
 // Returns the first few keys that match, after the cut.
-fn Selection.batch_after<V: Owned>(self, tree: Tree<V>, start: Cut) -> List<List<u8>> {
-  proved require has_encoded_keys(tree, @parts)
+fn Selection.batch_after<V: Owned>(
+  self,
+  parts: [Part],
+  tree: Tree<V>,
+  start: Cut,
+) -> List<List<u8>> {
+  proved require parts == @parts and has_encoded_keys(tree, parts)
 
   claim every key in result { @matches(key) and tree.has_key(key) }
   claim every key: List<u8> {
@@ -371,7 +372,7 @@ fn Selection.batch_after<V: Owned>(self, tree: Tree<V>, start: Cut) -> List<List
       }
     }
 
-    item = @next_match(edit walk) else break
+    item = @next_match(parts, edit walk) else break
     batch.push(item.key)
   }
 

@@ -10,6 +10,15 @@ pub spec fn Selection.matches(self, bytes: [u8]) -> Bool {
   }
 }
 
+// Whether, of the keys with these parts, it matches just those that meet the conditions.
+pub spec fn Selection.is_for(self, parts: [Part], conditions: [Condition]) -> Bool {
+  @parts == parts and every key: List<Field> {
+    if is_key(parts, key) {
+      @matches(key_bytes(parts, key)) == meets_all(parts, key, conditions)
+    }
+  }
+}
+
 spec fn are_of(allowed: [Allowed], parts: [Part]) -> Bool {
   allowed.size <= parts.size and every i in 0..allowed.size { allowed[i].is_of(parts[i]) }
 }

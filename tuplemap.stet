@@ -13,6 +13,7 @@ import ./keys {
   bytes_compare_as_fields_do, comes_before, is_key, is_leading, key_bytes, leading_bytes, precedes,
   ties, whole_keys_compare,
 }
+import ./prepared as preparing { HeldSelection }
 import ./selection { Selection, conditions_suit, explains_conditions, meets_all }
 import ./tree/nodes
 import ./tree/tree { Cut, Side, Tree, Walk, far_side, is_past, near_side }
@@ -24,6 +25,7 @@ pub type Field = keys.Field
 pub type Mismatch = keys.Mismatch
 pub type Condition = selection.Condition
 pub type Limit = selection.Limit
+pub type Prepared = preparing.Prepared
 pub type NodeCounts = nodes.NodeCounts
 
 // A scan runs `:forwards`, in the map's order, or gives the same entries `:backwards`.
@@ -143,7 +145,7 @@ pub fn TupleMap.remove_selected(edit self, conditions: [Condition]) -> ignorable
 
   selected = Selection(@parts, conditions)
   size_before = @tree.size()
-  selected.remove_from(edit @tree)
+  selected.remove_from(@parts, edit @tree)
   size_before - @tree.size()
 }
 
@@ -177,8 +179,8 @@ pub data Entry<V: Owned> { key: List<Field>, value: read V }
 
 // Gives entries in the map's order or its reverse, and finds each one only when it's asked for. It
 // borrows the map, so the map can't change while the scan is in use.
-pub type Scan<V: Owned> { parts: [Part], walk: Walk<V>, selection: Selection }
-  claim has_encoded_keys(@walk.tree, @parts) and @selection.parts == @parts
+pub type Scan<V: Owned> { parts: [Part], walk: Walk<V>, selection: HeldSelection }
+  claim has_encoded_keys(@walk.tree, @parts) and @selection.get().parts == @parts
 
 pub Scan<V> is Iterator {
   fn next(edit self) -> Entry<V>? {
@@ -199,7 +201,7 @@ pub Scan<V> is Iterator {
     claim never panics
     claim terminates
 
-    item = try @selection.next_match(edit @walk)
+    item = try @selection.get().next_match(@parts, edit @walk)
     key = keys.decode(@parts, item.key) else panic("the tree only has keys that were encoded")
     proof keys_stay_apart(@parts, key)
     proof cuts_fall_beside_a_key(@parts, key)
@@ -313,7 +315,67 @@ pub fn TupleMap.select(
   claim never panics
   claim terminates
 
-  selected = Selection(@parts, conditions)
+  @scan_after(:own(Selection(@parts, conditions)), direction, after)
+}
+
+// Does the work on these conditions' lists that `select` would repeat for every page. The result
+// doesn't borrow the map, so it stays good however the map changes.
+pub fn TupleMap.prepare(self, conditions: [Condition]) -> Prepared fails Mismatch {
+  claim succeeds == conditions_suit(@parts, conditions)
+  claim if fails mismatch { explains_conditions(mismatch, @parts, conditions) }
+  claim if succeeds { identical(result.conditions, conditions) }
+  claim never panics
+  claim terminates
+
+  Prepared(@parts, conditions)
+}
+
+// Gives just what `select` would for the conditions that were prepared, on any map. If the map has
+// the parts that they were prepared for, it doesn't go through their lists again.
+pub fn TupleMap.select_prepared(
+  self,
+  prepared: Prepared,
+  direction: Direction = :forwards,
+  after: [Field]? = none,
+) -> Scan<V> fails Mismatch {
+  from self, prepared
+
+  spec conditions = prepared.conditions
+  spec is_suited = conditions_suit(@parts, conditions)
+
+  claim succeeds == (is_suited and if after is some(last) { is_key(@parts, last) } else { true })
+  claim if fails mismatch {
+    if is_suited {
+      after is some(last) and mismatch.explains_key(@parts, last)
+    } else {
+      explains_conditions(mismatch, @parts, conditions)
+    }
+  }
+
+  claim if succeeds {
+    result.is_of(self) and result.direction() == direction and every key: List<Field> {
+      result.will_give(key)
+        == (@selects(key, conditions)
+          and if after is some(last) { comes_sooner(@parts, last, key, direction) } else { true })
+    }
+  }
+
+  claim never panics
+  claim terminates
+
+  @scan_after(prepared.selection_for(@parts), direction, after)
+}
+
+fn TupleMap.scan_after(
+  self,
+  take selected: HeldSelection,
+  direction: Direction,
+  after: [Field]?,
+) -> Scan<V> fails Mismatch {
+  from self, selected
+
+  proved require selected.get().parts == @parts
+
   start = if after is some(key) {
     proof if is_key(@parts, key) { cuts_fall_beside_a_key(@parts, key) }
     Cut { prefix: keys.encode(@parts, key), side: far_side(direction) }
@@ -353,10 +415,10 @@ fn TupleMap.scan(
   take selected: Selection,
   direction: Direction,
 ) -> Scan<V> {
-  from self, selected
+  from self
 
   proved require selected.parts == @parts
 
   (start, end) = if direction is :forwards { (first, last) } else { (last, first) }
-  Scan { parts: @parts, walk: @tree.walk(start, end, direction), selection: selected }
+  Scan { parts: @parts, walk: @tree.walk(start, end, direction), selection: :own(selected) }
 }

@@ -1,6 +1,6 @@
 // Times pages and scans that select by a long list, beside the other ways to get the same entries.
 import random
-import tuplemap { Condition, Direction, Field, Part, TupleMap }
+import tuplemap { Condition, Direction, Field, Part, Prepared, TupleMap }
 
 fn check(holds: Bool, what: Str) {
   if not holds { panic("it's not true that {what}") }
@@ -25,10 +25,15 @@ fn numbers_in_text_order(count: Size) -> List<Int> {
 }
 
 // Reads pages until one is empty.
-fn Index.pages(self, size: Size, direction: Direction = :forwards) -> List<List<Int>> {
+fn Index.pages(
+  self,
+  prepared: Prepared,
+  size: Size,
+  direction: Direction = :forwards,
+) -> List<List<Int>> {
   var pages = List<List<Int>>(), last: List<Field>? = none
   loop {
-    var scan = @map.select(@conditions, direction, after: last), page = List<Int>()
+    var scan = @map.select_prepared(prepared, direction, after: last), page = List<Int>()
     while page.size < size and scan.next() is some(entry) {
       page.push(entry.value)
       last = entry.key
@@ -75,8 +80,9 @@ fn many_pages() {
   numbers = numbers_in_text_order(200_000)
   check(numbers[..3] == [0, 1, 10] and numbers.last() == 99_999, "the order is by text")
 
+  prepared = index.map.prepare(index.conditions)
   for direction in Direction.all {
-    pages = index.pages(200, direction)
+    pages = index.pages(prepared, 200, direction)
     check(pages.size == 1000 and pages.all(page => page.size == 200), "the pages are full")
 
     expected = if direction is :forwards { copy numbers } else { numbers.reversed() }
@@ -90,18 +96,31 @@ fn many_pages() {
 
 fn long_texts() {
   index = Index(200_000, prefix: "x".repeat(350))
-  found = index.map.select(index.conditions).map(entry => copy entry.value)
+  prepared = index.map.prepare(index.conditions)
+  found = index.map.select_prepared(prepared).map(entry => copy entry.value)
   check(found == numbers_in_text_order(200_000), "a scan has every long name, in order")
 
   check_at_most_twice(
     "selecting long texts",
     200_000,
-    () => index.map.select(index.conditions).count(),
+    () => index.map.select_prepared(prepared).count(),
     () => index.count_by_hand(),
+  )
+}
+
+fn pages_beside_one_scan(count: Size, page_size: Size) {
+  index = Index(count)
+  check_at_most_twice(
+    "preparing {count} names and reading pages of {page_size}",
+    count,
+    () => index.pages(index.map.prepare(index.conditions), page_size).sum(page => page.size),
+    () => index.map.select(index.conditions).count(),
   )
 }
 
 fn main() {
   long_texts()
   many_pages()
+  pages_beside_one_scan(200_000, page_size: 200)
+  pages_beside_one_scan(20_000, page_size: 50)
 }
