@@ -4,7 +4,7 @@ import ./encoded { keys_stay_apart }
 import ./keys { is_key, whole_keys_compare }
 import ./selection { conditions_suit }
 import ./tuplemap {
-  Bound, Condition, Direction, Field, Part, Scan, TupleMap, comes_sooner, is_within,
+  Bound, Condition, Direction, Field, Part, Prepared, Scan, TupleMap, comes_sooner, is_within,
 }
 
 pub data Row<V: Owned> { key: List<Field>, value: V }
@@ -101,6 +101,7 @@ pub type Query =
   | starting_with(List<Field>)
   | range(Bound, Bound)
   | select(List<Condition>)
+  | select_prepared(Prepared)
 
 inline fn Query.rows<V: Owned + Copy>(
   self,
@@ -112,6 +113,7 @@ inline fn Query.rows<V: Owned + Copy>(
     :starting_with(leading) => map.starting_with(leading, direction)
     :range(start, end) => map.range(start, end, direction)
     :select(conditions) => map.select(conditions, direction)
+    :select_prepared(prepared) => map.select_prepared(prepared, direction)
   }
 
   rows_of(scan, proof_only(map))
@@ -212,6 +214,7 @@ fn use_all<V: Owned + Copy>(parts: List<Part>, key: [Field], value: V) -> Bool {
   _ = (scan_to_the_end(map, :unbounded, :unbounded), map.entries(), map.starting_with(key))
   _ = (look_up(map, key), map.has(key), map.node_counts())
   _ = (join_pages(map, [], :forwards, []), scan_both_ways(map, :entries))
+  _ = map.select_prepared(map.prepare([]))
   map.remove(key)
   map.remove_selected([])
   map.clear()

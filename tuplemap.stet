@@ -376,6 +376,17 @@ fn TupleMap.scan_after(
 
   proved require selected.get().parts == @parts
 
+  claim succeeds == if after is some(last) { is_key(@parts, last) } else { true }
+  claim if fails mismatch { after is some(last) and mismatch.explains_key(@parts, last) }
+  claim if succeeds {
+    result.is_of(self) and result.direction() == direction and every key: List<Field> {
+      result.will_give(key)
+        == (@value_of(key) is not none
+          and (old selected).get().matches(key_bytes(@parts, key))
+          and if after is some(last) { comes_sooner(@parts, last, key, direction) } else { true })
+    }
+  }
+
   start = if after is some(key) {
     proof if is_key(@parts, key) { cuts_fall_beside_a_key(@parts, key) }
     Cut { prefix: keys.encode(@parts, key), side: far_side(direction) }
