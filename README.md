@@ -72,6 +72,8 @@ In the sortable bytes, such a text is in small letters, and its spelling follows
 | `starting_with(leading)` | Scans the keys with these leading fields. A field is matched whole, and with its case |
 | `range(start, end)` | Scans between two bounds |
 | `select(conditions)` | Scans the keys whose fields all meet their conditions |
+| `prepare(conditions)` | Does the work on the conditions' lists once, for any number of scans |
+| `select_prepared(prepared)` | Scans as `select` does, with prepared conditions |
 | `node_counts()` | Says how many nodes there are of each size |
 
 A scan is an iterator that gives each decoded `key` and its `value`, in the map's order. To get the same entries in reverse, add the argument `:backwards`, as in `entries(:backwards)` or `range(start, end, :backwards)`. The map can't change while a scan is in use, so to remove what one finds, use `remove_selected`, or collect its keys first.
@@ -92,6 +94,38 @@ Unlike a range's bounds, limits go by the kind's ascending order, so **`lower` i
 To get the next page, pass the last key that you got, as in `select(conditions, after: key)` or `select(conditions, :backwards, after: key)`. That gives just the entries beyond the key, in the scan's direction. The key needn't be in the map or meet the conditions, so the map can change between pages.
 
 Too many conditions, or a value or limit of the wrong kind, is a `Mismatch`, even if nothing could match.
+
+### Reading many pages
+Each call of `select` encodes, sorts and hashes its lists. To pay for that only once, `prepare` the conditions, and pass the result to `select_prepared`, which takes the same direction and `after`.
+
+```stet
+import acme/tuplemap { Field, Part, TupleMap }
+
+const page_size = 2
+
+fn main() {
+  var seats = TupleMap<Int>.new([Part { kind: :text }])
+  for i, name in ["Ann", "Bo", "Cy", "Di"] { seats.put([:text(name)], i + 1) }
+
+  invited = seats.prepare([:one_of([:text("Di"), :text("Ann"), :text("Cy"), :text("Eve")])])
+  var last: List<Field>? = none
+  loop {
+    var scan = seats.select_prepared(invited, after: last), page = List<Int>()
+    while page.size < page_size and scan.next() is some(entry) {
+      page.push(entry.value)
+      last = entry.key
+    }
+
+    if page.is_empty() { break }
+    Console.print("{page}")  // [1, 3], and then [4, 5]
+    seats.put([:text("Eve")], 5)  // The map can change between pages.
+  }
+}
+```
+
+`prepare` refuses the conditions that `select` would. Its result is a `Prepared`, which borrows neither the map nor the conditions, so you can keep it as long as you like. A scan borrows it, as it does the map, and each page sees the map as it is then.
+
+A `Prepared` works on any map, and gives just what its conditions would give there, or the same `Mismatch`. But it's only faster than `select` on a map with the same parts as the one that prepared it.
 
 ## Nodes
 | Size | Grows when it would have | Shrinks when it's down to |
@@ -123,7 +157,19 @@ bench/selections.stet times two million keys: 20 regions, 1,000 days and 100 nam
 | Removing them, by `remove_selected` | 0.43 ms |
 | The first entry of a scan or a later page, in either direction | 0.0006 ms or less |
 
-A selection skips the stretches of keys that can't match. Where there are none, it takes from about as long as filtering by hand to about twice as long. Each call sorts its lists, so with a very long list, prefer long pages.
+A selection skips the stretches of keys that can't match. Where there are none, and its conditions are prepared, it takes up to about twice as long as building a set and filtering by hand. With lists on parts that ignore case, it can take two to three times as long.
+
+Preparing costs more the longer the lists and their texts are, and `select` and `remove_selected` pay most of that cost at every call. The same benchmark selects by a shuffled list of all of a map's 200,000 texts:
+
+| Job | "Name 0" to "Name 199999" | With the same 350 letters before each |
+|-|-|-|
+| Building a set and filtering by hand | 80 ms | 180 ms |
+| `prepare` | 90 ms | 570 ms |
+| Then one scan, by `select_prepared` | 30 ms | 75 ms |
+| Or 1,000 pages of 200 | 30 ms | 80 ms |
+| One scan, by `select` | 115 ms | 490 ms |
+
+If the part ignores case, preparing those takes 115 ms and 720 ms, and the scan or the pages 180 ms and 350 ms. A `Prepared` holds three copies of each listed value, or four if its part ignores case. For the two ordinary lists above, that's about 30 MB and 260 MB.
 
 `put` and a scan go down to a neighboring key, so their time depends on the tree's depth, even if your own key is short. A tree is only deep if it has many long keys that each part from the rest at a different byte. Beside 5,000 of those, a `put` took about 50,000 ns.
 
@@ -139,7 +185,8 @@ And of the map, after any series of calls:
 - **Size.** `size` goes up by one for a new key, and down by one for a removed key. It's 0, and `is_empty` is true, exactly when the map has no keys.
 - **Scans.** `entries`, `starting_with` and `range` give every key within their bounds, once, and no other. The keys come in the order above, each just as it was inserted and with its own value. Where a part ignores case, bounds and limits do too, while leading fields and listed values match only their own spelling.
 - **Selections.** `select` gives every key that meets all of its conditions, once, and no other, in order and with its own value. Resumed after any key, it gives just those beyond that key. If the map doesn't change between pages, together they give the same as one scan, wherever each ends.
-- **Backwards.** Each of the four scans gives exactly the same entries backwards, in reverse.
+- **Prepared conditions.** On any map, whatever its parts, `select_prepared` gives just the entries or the refusal that `select` would give there for the conditions that were prepared.
+- **Backwards.** Each of the five scans gives exactly the same entries backwards, in reverse.
 - **Removing by a selection.** `remove_selected` removes exactly the keys that `select` would have given, and the others keep their values. It returns what `size` went down by.
 - **Nodes.** A node changes size at exactly the numbers above, and keeps all of its children when it does. None is ever below the threshold for its size, so none is empty. Every node can be reached from the root and has a key below it, so a map with no keys has no nodes. `node_counts` counts each node once, under its own size.
 - **Reuse.** A removed key leaves a free slot for a later key, and a removed node for a later node of its size. The map only adds a slot when no such one is free.
@@ -158,6 +205,7 @@ The claims are beside each call in tuplemap.stet, in the words that tuplemap_rul
 ## What's only tested
 - The text that a `Mismatch` prints.
 - That a selection skips anything at all. It's only proved never to skip a match.
+- That a page doesn't pay for prepared lists again.
 - How much memory is allocated: that a map stops growing while keys come and go, and that `clear` keeps none.
 
-The tests also compare the map with a plain sorted list, and check the tree's shape as keys come and go. test/large.stet runs up to two million keys, a tree that's 5,000 nodes deep, keys with 10 MB of zero bytes, and 65,536 spellings of one word. It makes enough short scans, pages and selections to notice if each went through the whole map. test/importer.sh releases and runs the example above, in a project of its own.
+The tests also compare the map with a plain sorted list, and check the tree's shape as keys come and go. test/large.stet runs up to two million keys, a tree that's 5,000 nodes deep, keys with 10 MB of zero bytes, and 65,536 spellings of one word. It makes enough short scans, pages and selections to notice if each went through the whole map. test/pages.stet times pages and scans that select by a long list. test/importer.sh releases and runs the examples above, in a project of its own.

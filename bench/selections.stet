@@ -1,6 +1,7 @@
-// Times selections beside the other ways to do their jobs, on maps of two million keys.
+// Times selections beside the other ways to do their jobs, on maps of up to two million keys.
+import random
 import time { Date }
-import tuplemap { Condition, Direction, Field, Part, TupleMap }
+import tuplemap { Condition, Direction, Field, Part, Prepared, TupleMap }
 
 // Prints the average time of a few runs, and the work's answer so that the ways can be compared.
 fn measure<E>(name: Str, runs: Int, work: fn() -> Int fails E) {
@@ -102,7 +103,44 @@ fn time_without_skips() {
   }
 }
 
+fn count_in_pages(map: TupleMap<Int>, prepared: Prepared, page_size: Size) -> Int {
+  var count = 0, last: List<Field>? = none
+  loop {
+    var page = map.select_prepared(prepared, after: last)
+    for _ in 0..page_size {
+      entry = page.next() else return count
+      count += 1
+      last = entry.key
+    }
+  }
+}
+
+// Selects by a shuffled list of every name in the map, which all start with this many letters.
+fn time_long_list(letters: Size, ignores_case: Bool) {
+  Console.print("200,000 names after {letters} letters, with ignores_case: {ignores_case}")
+  var names = List.filled_by(200_000, i => "{"x".repeat(letters)}Name {i}"), rng = random.new(1)
+  var map = TupleMap<Int>.new([Part { kind: :text, ignores_case }])
+  for i, text in names { map.put([:text(text)], i) }
+  rng.shuffle(edit names)
+
+  measure("  by hand", 10, () => {
+    wanted = Set.of(names.map(text => text[..]))
+    count_by_hand(map, key => key[0] is :text(text) and wanted.has(text))
+  })
+
+  conditions = [Condition.one_of(names.map(text => Field.text(text)))]
+  measure("  selected", 10, () => map.select(conditions).count())
+  measure("  preparing", 10, () => map.prepare(conditions).conditions.size)
+
+  prepared = map.prepare(conditions)
+  measure("  prepared, in one scan", 10, () => map.select_prepared(prepared).count())
+  measure("  prepared, in pages of 200", 10, () => count_in_pages(map, prepared, 200))
+}
+
 fn main() {
   time_index()
   time_without_skips()
+  for ignores_case in [false, true] {
+    for letters in [0, 350] { time_long_list(letters, ignores_case) }
+  }
 }

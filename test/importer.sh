@@ -1,5 +1,5 @@
 #!/bin/sh
-# Adds the package to a new project, and releases and runs README.md's example there.
+# Adds the package to a new project, and releases and runs README.md's examples there.
 set -eu
 
 package=$PWD
@@ -9,16 +9,24 @@ trap 'rm -rf "$work"' EXIT
 stet new "$work/importer" tool empty
 cd "$work/importer"
 stet add "$package" acme/tuplemap
-sed -n '/^```stet$/,/^```$/p' "$package/README.md" | grep -v '^```' > src/main.stet
 
-report=$(stet release 2>&1) || { echo "$report"; exit 1; }
+# Takes an example's number, counting from 1, and what it should print.
+run_example() {
+  awk -v wanted="$1" '/^```$/ { on = 0 } on; /^```stet$/ { on = ++seen == wanted }' \
+    "$package/README.md" > src/main.stet
 
-# The example has no claims, so any that were proved are the package's. That costs every importer
-# half a minute, and tree/tree.stet says how to avoid it.
-if echo "$report" | grep '^Proved'; then
-  echo "an importer's release had to prove the package's claims"
-  exit 1
-fi
+  report=$(stet release 2>&1) || { echo "$report"; exit 1; }
 
-out/main > printed
-printf 'Cy\nBo 30\nAnn -5\nCy\nBo\n2 removed\nAnn\nde Vries\nZoe\n' | diff - printed
+  # The examples have no claims, so any that were proved are the package's. That costs every
+  # importer half a minute, and tree/tree.stet says how to avoid it.
+  if echo "$report" | grep '^Proved'; then
+    echo "an importer's release had to prove the package's claims"
+    exit 1
+  fi
+
+  out/main > printed
+  printf "$2" | diff - printed
+}
+
+run_example 1 'Cy\nBo 30\nAnn -5\nCy\nBo\n2 removed\nAnn\nde Vries\nZoe\n'
+run_example 2 '[1, 3]\n[4, 5]\n'
