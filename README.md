@@ -55,6 +55,8 @@ A call fails with a `Mismatch` if it's given the wrong number of fields, or one 
 - **Keys keep their spelling.** "Ann" and "ann" are two keys, and each comes back as it was put. Keys that tie in every part are next to each other, in the order that ordinary text parts would give them.
 - **Matching is exact.** `get`, `has`, `remove`, `starting_with` and `:one_of` don't take "ann" for "Ann". To find every spelling, use a range or a pair of limits from "ann" to "ann".
 
+**To search by first letters, make the bounds or limits from small letters.** Put the text in small letters first, and only then add one to its last character. So for the names under Z, go from "z" included to "{" excluded. "Z" to "[" finds nothing, since "Z" sorts as "z", and "[" is before that. Capitals have no place of their own in the order, so **on such a part, the character after "@" is "[".** For the texts that start with "@", go from "@" to "[", since "@" to "A" would also take in "[x]" and "_id".
+
 To read such a map in pages, use `select` with `after`, since a range that excludes the last key also excludes its other spellings.
 
 In the sortable bytes, such a text is in small letters, and its spelling follows the last part. `encode_leading` leaves the spellings out, even if it's given every field.

@@ -172,7 +172,8 @@ pub fn TupleMap.node_counts(self) -> NodeCounts {
 }
 
 // One end of a range. Its fields can be a whole key, or just the leading ones, which then stand for
-// all the keys that start with them. Where a part ignores case, a field stands for every spelling.
+// all the keys that start with them. Where a part ignores case, a field stands for every spelling,
+// and sorts as its small letters do. So the names under Z run from "z" to "{", and not to "[".
 pub type Bound = unbounded | including(List<Field>) | excluding(List<Field>)
 
 pub data Entry<V: Owned> { key: List<Field>, value: read V }

@@ -711,3 +711,37 @@ test "prepared conditions give what the conditions do, on any map" (parts: FewPa
     }
   }
 }
+
+// Finds the texts from `first` up to but not including `next`, by limits and by a range.
+fn from_up_to(map: TupleMap<Int>, first: Str, next: Str) -> List<Int> {
+  selected = values(map.select([:between(:including(:text(first)), :excluding(:text(next)))]))
+  (low, high) = (Bound.including([:text(first)]), Bound.excluding([:text(next)]))
+  scan = if map.parts[0].order is :ascending { map.range(low, high) } else { map.range(high, low) }
+  expect values(scan) == selected
+  selected
+}
+
+test "bounds for a first letter have to be made from small letters" {
+  map = named(caseless(), ["@home", "[x]", "_id", "Yan", "zed", "Zoe"])
+  expect from_up_to(map, "z", "\{") == [5, 6]
+  expect from_up_to(map, "@", "[") == [1]
+  expect from_up_to(map, "Y", "Z") == [4]
+  expect from_up_to(map, "Z", "[") == []
+  expect from_up_to(map, "@", "A") == [1, 2, 3]
+}
+
+test "the README's bounds find just the texts that start with some letters" {
+  characters = List.filled_by(256, code => Char(u8(code)))
+  stem = each("", "Mc")
+  names = characters.flat_map(character => ["{stem}{character}", "{stem}{character}zZ"].list())
+  map = named(caseless(each(Order.all)), names.map(name => name[..]))
+
+  for character in characters[..255] {
+    small = character.lower_ascii()
+    next = if small == '@' { '[' } else { Char(u8(Int(small) + 1)) }
+    first = "{stem.lower_ascii()}{small}"
+    expected =
+      values(map.entries()).filter(value => names[value - 1].lower_ascii().starts_with(first))
+    expect from_up_to(map, first, "{stem.lower_ascii()}{next}") == expected
+  }
+}
