@@ -61,6 +61,18 @@ To read such a map in pages, use `select` with `after`, since a range that exclu
 
 In the sortable bytes, such a text is in small letters, and its spelling follows the last part. `encode_leading` leaves the spellings out, even if it's given every field.
 
+### Bounds in a store of your own
+Store each key under the bytes from `encode`, but **make every bound with `encode_leading`, even when it has every field.** On a part that ignores case, the bytes from `encode` stand for just one spelling, so a scan from those of "ann" leaves out "ANN" and "Ann".
+
+If `bound` is what `encode_leading` gives, these are the keys that `range` would take in:
+
+| | Included | Excluded |
+|-|-|-|
+| At the start | Bytes that are at least `bound` | Bytes that are greater than `bound` and don't start with it |
+| At the end | Bytes that are less than `bound` or start with it | Bytes that are less than `bound` |
+
+If your store only scans from some bytes up to but not including others, use `bound` itself for an included start or an excluded end. For an excluded start or an included end, drop any 255s from the end of `bound`, and add one to its last byte. If no bytes are left, nothing is after the bound, so that start gives no keys and that end is no limit.
+
 ## Calls
 | Call | What it does |
 |-|-|
@@ -208,6 +220,7 @@ The claims are beside each call in tuplemap.stet, in the words that tuplemap_rul
 - The text that a `Mismatch` prints.
 - That a selection skips anything at all. It's only proved never to skip a match.
 - That a page doesn't pay for prepared lists again.
+- The ways above to make bounds by adding one, to a letter or to a byte.
 - How much memory is allocated: that a map stops growing while keys come and go, and that `clear` keeps none.
 
 The tests also compare the map with a plain sorted list, and check the tree's shape as keys come and go. test/large.stet runs up to two million keys, a tree that's 5,000 nodes deep, keys with 10 MB of zero bytes, and 65,536 spellings of one word. It makes enough short scans, pages and selections to notice if each went through the whole map. test/pages.stet times pages and scans that select by a long list. test/importer.sh releases and runs the examples above, in a project of its own.

@@ -51,7 +51,8 @@ pub fn Field.kind(self) -> Kind {
   }
 }
 
-// Returns the bytes of a whole key.
+// Returns the bytes of a whole key, in just its own spelling. For a bound on such bytes, use
+// `encode_leading`, even if the bound has every field.
 pub fn encode(parts: [Part], key: [Field]) -> List<u8> fails Mismatch {
   claim succeeds == is_key(parts, key)
   claim if succeeds { result == key_bytes(parts, key) }

@@ -78,6 +78,10 @@ pub proof fn leading_fields_bound_keys(parts: [Part], key: [Field], leading: [Fi
 
   claim encode(parts, key).less(encode_leading(parts, leading)) == comes_before(parts, key, leading)
 
+  claim comes_before(parts, leading, key)
+    == (encode_leading(parts, leading).less(encode(parts, key))
+      and not encode(parts, key).starts_with(encode_leading(parts, leading)))
+
   bytes_compare_as_fields_do(parts, key, leading)
 }
 

@@ -745,3 +745,34 @@ test "the README's bounds find just the texts that start with some letters" {
     expect from_up_to(map, first, "{stem.lower_ascii()}{next}") == expected
   }
 }
+
+// The least bytes that are after all those with this prefix, if there are any.
+fn bytes_beyond(prefix: [u8]) -> List<u8>? {
+  at = try prefix.find_last_where(byte => byte != 255)
+  prefix[..at] + [prefix[at] + 1]
+}
+
+test "the README's bounds on bytes take in what a range does" (parts: FewParts, seed: Int) {
+  var rng = random.new(seed)
+  (map, plain) = random_maps(edit rng, parts)
+  store = plain.rows.map(row => (keys.encode(parts, row.key), row.value)).sorted()
+  for _ in 0..10 {
+    fields = random_leading(edit rng, parts)
+    bound = keys.encode_leading(parts, fields)
+    beyond = bytes_beyond(bound)
+
+    var before = List<Int>(), at = List<Int>(), after = List<Int>()
+    for (bytes, value) in store {
+      is_after = bytes > bound and not bytes.starts_with(bound)
+      expect is_after == (beyond is some(limit) and bytes >= limit)
+      if bytes < bound { before.push(value) }
+      if bytes.starts_with(bound) { at.push(value) }
+      if is_after { after.push(value) }
+    }
+
+    expect values(map.range(:including(fields), :unbounded)) == at + after
+    expect values(map.range(:excluding(fields), :unbounded)) == after
+    expect values(map.range(:unbounded, :including(fields))) == before + at
+    expect values(map.range(:unbounded, :excluding(fields))) == before
+  }
+}
