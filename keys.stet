@@ -152,7 +152,6 @@ fn write_spellings(edit out: List<u8>, parts: [Part], key: [Field]) {
   claim out == old out + spelling_bytes(parts, key)
 
   for position, part in parts {
-    proof key_bytes_push(parts, key[..position], key[position])
     if part.ignores_case {
       write_part(edit out, Part { ..part, ignores_case: false }, key[position])
     }
