@@ -1,9 +1,10 @@
-// The plain version of the package's rules, for tests to compare it with. It's written from
-// SPEC.md, and knows nothing about bytes or trees.
+// The plain version of the package's rules, for tests to compare it with. It follows README.md and
+// NOTES.md, and knows nothing about bytes or trees.
 import random { Rng }
 import time { Date }
 import ./keys { Field, Kind, Part }
 import ./selection { Condition, Limit }
+import ./tuplemap { Bound }
 
 // Compares two keys part by part, as far as the shorter one goes. Returns -1 if `a` comes first, 1
 // if `b` does, and 0 if they tie, as they can when they differ only in case.
@@ -129,6 +130,33 @@ pub fn random_key(edit rng: Rng, parts: [Part]) -> List<Field> {
     fields = if part.ignores_case { mixed_case_texts() } else { awkward_fields(part.kind) }
     rng.choice(fields) else panic("every kind has fields")
   })
+}
+
+pub fn is_between(parts: [Part], key: [Field], start: Bound, end: Bound) -> Bool {
+  has_started = match start {
+    :unbounded => true
+    :including(fields) => compare(parts, key, fields) >= 0
+    :excluding(fields) => compare(parts, key, fields) > 0
+  }
+
+  has_started and match end {
+    :unbounded => true
+    :including(fields) => compare(parts, key, fields) <= 0
+    :excluding(fields) => compare(parts, key, fields) < 0
+  }
+}
+
+pub fn random_bound(edit rng: Rng, parts: [Part]) -> Bound {
+  match rng.below(5) {
+    0 => :unbounded
+    1 | 2 => :including(random_leading(edit rng, parts))
+    else => :excluding(random_leading(edit rng, parts))
+  }
+}
+
+pub fn random_leading(edit rng: Rng, parts: [Part]) -> List<Field> {
+  count = rng.below(parts.size + 1)
+  random_key(edit rng, parts[..count])
 }
 
 pub fn meets_all(parts: [Part], key: [Field], conditions: [Condition]) -> Bool {

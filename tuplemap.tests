@@ -168,33 +168,6 @@ fn expect_rows(take scan: Scan<Int>, rows: [Row]) {
   }
 }
 
-fn random_leading(edit rng: Rng, parts: [Part]) -> List<Field> {
-  count = rng.below(parts.size + 1)
-  model.random_key(edit rng, parts[..count])
-}
-
-fn random_bound(edit rng: Rng, parts: [Part]) -> Bound {
-  match rng.below(5) {
-    0 => :unbounded
-    1 | 2 => :including(random_leading(edit rng, parts))
-    else => :excluding(random_leading(edit rng, parts))
-  }
-}
-
-fn is_between(parts: [Part], key: [Field], start: Bound, end: Bound) -> Bool {
-  has_started = match start {
-    :unbounded => true
-    :including(fields) => model.compare(parts, key, fields) >= 0
-    :excluding(fields) => model.compare(parts, key, fields) > 0
-  }
-
-  has_started and match end {
-    :unbounded => true
-    :including(fields) => model.compare(parts, key, fields) <= 0
-    :excluding(fields) => model.compare(parts, key, fields) < 0
-  }
-}
-
 type FewParts = List<Part> where it.size <= 4
 
 test "it behaves like a list that's sorted part by part" (parts: FewParts, seed: Int) {
@@ -214,15 +187,15 @@ test "it behaves like a list that's sorted part by part" (parts: FewParts, seed:
         expect map.remove(key) is none
       }
       1 => {
-        leading = random_leading(edit rng, parts)
+        leading = model.random_leading(edit rng, parts)
         rows = plain.rows.filter(row => model.is_same_key(row.key[..leading.size], leading))
         expect_rows(map.starting_with(leading), rows)
         expect_rows(map.starting_with(leading, :backwards), rows.reversed())
       }
       2 => {
-        start = random_bound(edit rng, parts)
-        end = random_bound(edit rng, parts)
-        rows = plain.rows.filter(row => is_between(parts, row.key, start, end))
+        start = model.random_bound(edit rng, parts)
+        end = model.random_bound(edit rng, parts)
+        rows = plain.rows.filter(row => model.is_between(parts, row.key, start, end))
         expect_rows(map.range(start, end), rows)
         expect_rows(map.range(start, end, :backwards), rows.reversed())
       }
@@ -757,7 +730,7 @@ test "the README's bounds on bytes take in what a range does" (parts: FewParts, 
   (map, plain) = random_maps(edit rng, parts)
   store = plain.rows.map(row => (keys.encode(parts, row.key), row.value)).sorted()
   for _ in 0..10 {
-    fields = random_leading(edit rng, parts)
+    fields = model.random_leading(edit rng, parts)
     bound = keys.encode_leading(parts, fields)
     beyond = bytes_beyond(bound)
 
