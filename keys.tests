@@ -1,4 +1,5 @@
 import random
+import ./helpers { caseless }
 import ./model
 
 fn encoded(field: Field, order: Order = :ascending) -> List<u8> {
@@ -118,8 +119,6 @@ test "damaged bytes only decode to a key that has them" (parts: List<Part>, seed
   if not bytes.is_empty() { bytes[rng.below(bytes.size)] = byte }
   if decode(parts, bytes) is some(key) { expect encode(parts, key) == bytes }
 }
-
-fn caseless(order: Order = :ascending) -> Part { Part { kind: :text, order, ignores_case: true } }
 
 test "a text that ignores case is in small letters, and is spelled after the last part" {
   parts = [caseless(), Part { kind: :bool }]

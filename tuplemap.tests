@@ -1,21 +1,10 @@
 import random { Rng }
 import sim
-import ./model { PlainMap, Row, date }
-
-fn sales() -> TupleMap<Int> {
-  var map = TupleMap<Int>.new([
-    Part { kind: :text },
-    Part { kind: :date, order: :descending },
-    Part { kind: :text },
-  ])
-
-  map.put([:text("west"), date("2027-01-05"), :text("cy")], 5)
-  map.put([:text("east"), date("2027-01-05"), :text("bo")], 3)
-  map.put([:text("east"), date("2027-01-07"), :text("di")], 1)
-  map.put([:text("eastern"), date("2027-01-09"), :text("ed")], 4)
-  map.put([:text("east"), date("2027-01-05"), :text("al")], 2)
-  map
+import ./helpers {
+  FewParts, caseless, expect_rows, january, joined_pages, named, numbered, random_maps, sales,
+  texts, values, visit, visits,
 }
+import ./model { PlainMap, Row, date }
 
 fn rows_of(map: TupleMap<Int>) -> List<Row> {
   map.entries().map(entry => Row { key: entry.key, value: entry.value })
@@ -91,8 +80,6 @@ test "removed keys' memory is used again, until the map is cleared" {
   expect bytes_to_fill_and_empty(edit map, 6) == when_new
 }
 
-fn values(take scan: Scan<Int>) -> List<Int> { (take scan).map(entry => entry.value) }
-
 test "entries come by region, then newest first, then by name" {
   map = sales()
   expect values(map.entries()) == [1, 2, 3, 4, 5]
@@ -119,31 +106,6 @@ test "a range's bounds are in the map's order" {
   expect values(map.range(:including(older), :including(newer))) == []
 }
 
-fn visit(region: Str, day: Int, name: Str) -> List<Field> {
-  [:text(region), january(day), :text(name)]
-}
-
-fn january(day: Int) -> Field { date("2027-01-{day.zero_pad(2)}") }
-
-// A map whose keys have the values 1, 2 and so on.
-fn numbered(parts: [Part], listed: [List<Field>]) -> TupleMap<Int> {
-  var map = TupleMap<Int>.new(parts)
-  for at, key in listed { map.put(key, at + 1) }
-  map
-}
-
-fn visits() -> TupleMap<Int> {
-  numbered(sales().parts, [
-    visit("east", 3, "Ann"),
-    visit("east", 2, "Bo"),
-    visit("east", 2, "Cy"),
-    visit("east", 1, "Ann"),
-    visit("eastern", 2, "Ann"),
-    visit("west", 3, "Bo"),
-    visit("west", 1, "Cy"),
-  ])
-}
-
 test "a backwards scan takes the same fields and bounds" {
   map = visits()
   expect values(map.entries(:backwards)) == [7, 6, 5, 4, 3, 2, 1]
@@ -159,16 +121,6 @@ test "a scan whose fields don't match the parts is refused" {
   expect map.range(:including([:int(1)]), :unbounded) fails :wrong_kind(0, :text, :int)
   expect map.range(:unbounded, :excluding(List.filled(4, Field.text("a")))) fails :wrong_count(3, 4)
 }
-
-fn expect_rows(take scan: Scan<Int>, rows: [Row]) {
-  entries = (take scan).list()
-  expect entries.size == rows.size
-  for i, entry in entries {
-    expect model.is_same_key(entry.key, rows[i].key) and entry.value == rows[i].value
-  }
-}
-
-type FewParts = List<Part> where it.size <= 4
 
 test "it behaves like a list that's sorted part by part" (parts: FewParts, seed: Int) {
   var rng = random.new(seed), map = TupleMap<Int>.new(parts), plain = PlainMap { parts }
@@ -215,8 +167,6 @@ test "it behaves like a list that's sorted part by part" (parts: FewParts, seed:
   expect_rows(map.entries(), plain.rows)
   expect_rows(map.entries(:backwards), plain.rows.reversed())
 }
-
-fn texts(listed: [Str]) -> Condition { :one_of(listed.map(text => Field.text(text))) }
 
 test "a selection matches a list's values whole, in any order and with repeats" {
   map = visits()
@@ -300,17 +250,6 @@ test "conditions that don't match the parts are refused, even if nothing could m
   expect map.select([:between(:unbounded, :excluding(:int(5)))]) fails :wrong_kind(0, :text, :int)
 }
 
-fn random_maps(edit rng: Rng, parts: [Part]) -> (TupleMap<Int>, PlainMap) {
-  var map = TupleMap<Int>.new(parts), plain = PlainMap { parts }
-  for value in 0..rng.below(120) {
-    key = model.random_key(edit rng, parts)
-    map.put(key, value)
-    plain.put(key, value)
-  }
-
-  (map, plain)
-}
-
 test "a selection gives what filtering a sorted list does" (parts: FewParts, seed: Int) {
   var rng = random.new(seed)
   (map, plain) = random_maps(edit rng, parts)
@@ -347,23 +286,6 @@ test "a key to resume after is checked, after the conditions" {
   expect map.select([:one_of([:int(5)])], after: [:text("east")]) fails :wrong_kind(0, :text, :int)
 }
 
-fn joined_pages(
-  map: TupleMap<Int>,
-  conditions: [Condition],
-  direction: Direction,
-  size: Int,
-) -> List<Int> {
-  var joined = List<Int>(), last: List<Field>? = none
-  loop {
-    var page = map.select(conditions, direction, after: last)
-    for _ in 0..size {
-      entry = page.next() else return joined
-      joined.push(entry.value)
-      last = entry.key
-    }
-  }
-}
-
 test "pages join up, and can start anywhere" (parts: FewParts, seed: Int) {
   var rng = random.new(seed)
   (map, plain) = random_maps(edit rng, parts)
@@ -371,8 +293,10 @@ test "pages join up, and can start anywhere" (parts: FewParts, seed: Int) {
     conditions = model.random_conditions(edit rng, parts)
     rows = plain.rows.filter(row => model.meets_all(parts, row.key, conditions))
     size = 1 + rng.below(5)
-    expect joined_pages(map, conditions, :forwards, size) == rows.map(row => row.value)
-    expect joined_pages(map, conditions, :backwards, size) == rows.reversed().map(row => row.value)
+    expect joined_pages(size, last => map.select(conditions, :forwards, after: last))
+      == rows.map(row => row.value)
+    expect joined_pages(size, last => map.select(conditions, :backwards, after: last))
+      == rows.reversed().map(row => row.value)
 
     key = model.random_key(edit rng, parts)
     later = rows.filter(row => model.compare_keys(parts, row.key, key) > 0)
@@ -429,12 +353,6 @@ test "removing by a selection is like removing each of its keys" (parts: FewPart
     )
     expect map.size() == singly.size() and map.node_counts() == singly.node_counts()
   }
-}
-
-fn caseless(order: Order = :ascending) -> Part { Part { kind: :text, order, ignores_case: true } }
-
-fn named(part: Part, names: [Str]) -> TupleMap<Int> {
-  numbered([part], names.map(name => [Field.text(name)].list()))
 }
 
 fn people(part: Part) -> TupleMap<Int> {
@@ -506,8 +424,8 @@ test "keys that differ only in case stay apart, and come back as they were put" 
   var map = named(caseless(), ["ann", "Ann", "ANN"])
   expect map.entries().map(entry => entry.key) == [[:text("ANN")], [:text("Ann")], [:text("ann")]]
   expect map.get([:text("Ann")]) == 2 and not map.has([:text("aNN")])
-  expect joined_pages(map, [], :forwards, 1) == [3, 2, 1]
-  expect joined_pages(map, [], :backwards, 1) == [1, 2, 3]
+  expect joined_pages(1, last => map.select([], :forwards, after: last)) == [3, 2, 1]
+  expect joined_pages(1, last => map.select([], :backwards, after: last)) == [1, 2, 3]
   expect map.remove([:text("Ann")]) == 2 and values(map.entries()) == [3, 1]
 }
 
@@ -600,30 +518,24 @@ test "prepared conditions see the map as it is at each page" {
   expect values(map.select_prepared(prepared, each(Direction.all), after: [:text("Cy")])) == []
 }
 
-fn pages_of_one(map: TupleMap<Int>, prepared: Prepared, direction: Direction) -> List<Int> {
-  var joined = List<Int>(), last: List<Field>? = none
-  loop {
-    entry = map.select_prepared(prepared, direction, after: last).first() else return joined
-    joined.push(entry.value)
-    last = entry.key
-  }
-}
-
 fn anns_and_bos(part: Part) -> TupleMap<Int> { named(part, ["ANN", "Ann", "ann", "Bo", "bo"]) }
 
 test "a prepared list matches only its own spellings" {
   map = anns_and_bos(caseless())
   prepared = map.prepare([texts(["Bo", "ann", "ANN"])])
-  expect pages_of_one(map, prepared, :forwards) == [1, 3, 4]
-  expect pages_of_one(map, prepared, :backwards) == [4, 3, 1]
+  expect joined_pages(1, last => map.select_prepared(prepared, :forwards, after: last)) == [1, 3, 4]
+  expect joined_pages(1, last => map.select_prepared(prepared, :backwards, after: last))
+    == [4, 3, 1]
 }
 
 test "prepared conditions work on a map with other parts, or are refused there" {
   prepared = anns_and_bos(caseless()).prepare([texts(["Bo", "ann", "ANN"])])
   ascending = anns_and_bos(Part { kind: :text })
   descending = anns_and_bos(Part { kind: :text, order: :descending })
-  expect pages_of_one(ascending, prepared, :forwards) == [1, 4, 3]
-  expect pages_of_one(descending, prepared, :forwards) == [3, 4, 1]
+  expect joined_pages(1, last => ascending.select_prepared(prepared, :forwards, after: last))
+    == [1, 4, 3]
+  expect joined_pages(1, last => descending.select_prepared(prepared, :forwards, after: last))
+    == [3, 4, 1]
 
   numbers = TupleMap<Text>.new([Part { kind: :int }])
   expect numbers.select_prepared(prepared) fails :wrong_kind(0, :int, :text)

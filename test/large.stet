@@ -2,10 +2,7 @@
 import random
 import time { Date }
 import tuplemap { Condition, Direction, Field, Limit, NodeCounts, Part, TupleMap }
-
-fn check(holds: Bool, what: Str) {
-  if not holds { panic("it's not true that {what}") }
-}
+import ./checking { check }
 
 // Puts keys that are listed in the map's order, scans them, and removes them in two halves.
 fn fill_and_empty(parts: [Part], keys: [List<Field>]) {

@@ -1,10 +1,7 @@
 // Times pages and scans that select by a long list, beside the other ways to get the same entries.
 import random
 import tuplemap { Condition, Direction, Field, Part, Prepared, TupleMap }
-
-fn check(holds: Bool, what: Str) {
-  if not holds { panic("it's not true that {what}") }
-}
+import ./checking { check }
 
 // A map of names whose values are their numbers, and a shuffled list of them all.
 data Index { map: TupleMap<Int>, names: List<Text>, conditions: List<Condition> }

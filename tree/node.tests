@@ -1,4 +1,4 @@
-fn branch(byte: u8) -> Branch { Branch { byte, child: Link(:leaf, byte) } }
+import ./link { branch }
 
 // Branches for the bytes 1, 3, 5 and so on.
 fn odd_branches(count: Size) -> List<Branch> { List.filled_by(count, i => branch(u8(2 * i + 1))) }

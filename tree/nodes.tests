@@ -1,7 +1,5 @@
 import random
-import ./link { Target, no_link }
-
-fn branch(byte: u8) -> Branch { Branch { byte, child: Link(:leaf, byte) } }
+import ./link { Target, branch, no_link }
 
 test "a node changes size at each threshold, and nowhere else" {
   var nodes = Nodes(), changes = List<(Int, Target)>()
