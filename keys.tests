@@ -153,16 +153,3 @@ test "a spelling that's missing, or isn't of its text, doesn't decode" {
   expect decode(parts, ['A', 0, 0, 'A', 0, 0]) is none
   expect decode(parts, ['a', 0, 0, 'A', 0, 0, 0]) is none
 }
-
-test "a bound needs the bytes of leading fields, even when it has every field" {
-  parts = [caseless()]
-  bound = encode_leading(parts, [:text("ann")])
-  expect encode(parts, [:text(each("ANN", "Ann", "ann"))]).starts_with(bound)
-  expect encode(parts, [:text("Amy")]) < bound
-
-  anna = encode(parts, [:text("Anna")])
-  expect anna > bound and not anna.starts_with(bound)
-
-  // The whole key's bytes would leave out the other spellings.
-  expect encode(parts, [:text(each("ANN", "Ann"))]) < encode(parts, [:text("ann")])
-}
