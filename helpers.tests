@@ -1,7 +1,7 @@
 // The sample maps and other helpers that tests on several topics share.
 import random { Rng }
 import ./model { PlainMap, Row, date }
-import ./tuplemap { Condition, Field, Order, Part, Scan, TupleMap }
+import ./tuplemap { Condition, Field, Mismatch, Order, Part, Scan, TupleMap }
 
 pub fn caseless(order: Order = :ascending) -> Part {
   Part { kind: :text, order, ignores_case: true }
@@ -67,6 +67,12 @@ pub fn random_maps(edit rng: Rng, parts: [Part]) -> (TupleMap<Int>, PlainMap) {
 }
 
 pub fn values(take scan: Scan<Int>) -> List<Int> { (take scan).map(entry => entry.value) }
+
+// What a call prints when it's refused.
+pub fn refusal_of(call: fn() fails Mismatch) -> Text? {
+  call() catch mismatch { return "{mismatch}" }
+  none
+}
 
 pub fn expect_rows(take scan: Scan<Int>, rows: [Row]) {
   entries = (take scan).list()

@@ -104,3 +104,31 @@ test "leading fields and listed values match only their own spelling" {
   expect values(map.select([texts(["East", "EAST"])])) == [2, 4]
   expect map.remove_selected([texts(["east"])]) == 2 and values(map.entries()) == [2, 4]
 }
+
+fn pair(first: Str, second: Str) -> List<Field> { [:text(first), :text(second)] }
+
+test "with two parts that ignore case, the first that's spelled differently settles a tie" {
+  map = numbered(
+    [caseless(), caseless(:descending)],
+    [pair("a", "b"), pair("a", "B"), pair("A", "b"), pair("A", "B"), pair("a", "c")],
+  )
+
+  expect values(map.entries()) == [5, 3, 4, 1, 2]
+  expect values(map.select([], after: pair("A", "B"))) == [1, 2]
+  expect values(map.select([], :backwards, after: pair("A", "B"))) == [3, 5]
+  expect values(map.starting_with([:text("A")])) == [3, 4]
+  expect values(map.range(:excluding(pair("A", "C")), :unbounded)) == [3, 4, 1, 2]
+}
+
+test "removing many keys of one spelling keeps the other spelling's" {
+  var map = TupleMap<Int>.new([caseless(), Part { kind: :int }])
+  for number in 0..200 {
+    for region in ["East", "east"] { map.put([:text(region), :int(number)], number) }
+  }
+
+  conditions = [texts(["east"]), :between(:including(:int(50)), :unbounded)]
+  expect map.remove_selected(conditions) == 150 and map.size() == 250
+  expect map.get([:text("east"), :int(49)]) == 49 and not map.has([:text("east"), :int(50)])
+  expect map.get([:text("East"), :int(199)]) == 199
+  expect map.remove_selected(conditions) == 0
+}

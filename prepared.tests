@@ -1,7 +1,9 @@
 // Prepared conditions: what they give on any map, and what a page costs.
 import random { Rng }
 import sim
-import ./helpers { FewParts, caseless, joined_pages, named, random_maps, texts, values, visits }
+import ./helpers {
+  FewParts, caseless, joined_pages, named, numbered, random_maps, refusal_of, texts, values, visits,
+}
 import ./model { date }
 import ./tuplemap { Direction, Field, Kind, TupleMap }
 
@@ -45,6 +47,35 @@ test "prepared conditions work on a map with other parts, or are refused there" 
   expect "{Mismatch.wrong_kind(0, :int, :text)}" == "part 0 of a key is int, but was given text"
   expect numbers.select_prepared(prepared, after: []) fails :wrong_kind(0, :int, :text)
   expect TupleMap<Int>.new([]).select_prepared(prepared) fails :wrong_count(0, 1)
+}
+
+fn anns_to_cys(part: Part) -> TupleMap<Int> { named(part, ["Ann", "ann", "bo", "Cy", "cy"]) }
+
+test "prepared limits follow the map that they're used on" {
+  map = anns_to_cys(caseless())
+  prepared = map.prepare([:between(:including(:text("a")), :excluding(:text("c")))])
+  expect values(map.select_prepared(prepared)) == [1, 2, 3]
+  expect values(anns_to_cys(Part { kind: :text }).select_prepared(prepared)) == [2, 3]
+  expect values(anns_to_cys(caseless(:descending)).select_prepared(prepared)) == [3, 2, 1]
+}
+
+test "conditions that were prepared for fewer parts leave the others free" {
+  prepared = TupleMap<Int>.new([Part { kind: :int }]).prepare([:one_of([:int(3), :int(-1)])])
+  map = numbered(
+    [Part { kind: :int }, Part { kind: :bool }],
+    [
+      [:int(-1), :bool(false)],
+      [:int(-1), :bool(true)],
+      [:int(0), :bool(true)],
+      [:int(3), :bool(false)],
+    ],
+  )
+
+  expect values(map.select_prepared(prepared)) == [1, 2, 4]
+  expect values(map.select_prepared(prepared, after: [:int(-1), :bool(false)])) == [2, 4]
+  expect values(map.select_prepared(prepared, :backwards, after: [:int(3), :bool(false)])) == [2, 1]
+  expect refusal_of(() => { _ = map.select_prepared(prepared, after: [:int(-1)]) })
+    == "a key has 2 parts, but was given 1"
 }
 
 test "preparing checks the conditions, and each page checks its key" {

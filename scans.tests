@@ -1,7 +1,7 @@
 // Scans of the whole map, by leading fields and between bounds.
-import ./helpers { january, sales, values, visits }
+import ./helpers { january, numbered, refusal_of, sales, values, visits }
 import ./model { date }
-import ./tuplemap { Bound, Field }
+import ./tuplemap { Bound, Condition, Field, Part }
 
 test "entries come by region, then newest first, then by name" {
   map = sales()
@@ -36,6 +36,23 @@ test "a backwards scan takes the same fields and bounds" {
 
   start = Bound.including([:text("east"), january(2)])
   expect values(map.range(start, :excluding([:text("west")]), :backwards)) == [5, 4, 3, 2]
+}
+
+test "on descending bytes, bounds are in the map's order and limits aren't" {
+  map = numbered(
+    [Part { kind: :bytes, order: :descending }],
+    [[:bytes([])], [:bytes([0])], [:bytes([0, 255])], [:bytes([255])], [:bytes([255, 255])]],
+  )
+
+  expect values(map.entries()) == [5, 4, 3, 2, 1]
+
+  limits = Condition.between(:excluding(:bytes([0])), :including(:bytes([255])))
+  expect values(map.select([limits])) == [4, 3]
+
+  (start, end) = (Bound.excluding([:bytes([255])]), Bound.including([:bytes([])]))
+  expect values(map.range(start, end)) == [3, 2, 1]
+  expect values(map.range(start, end, :backwards)) == [1, 2, 3]
+  expect refusal_of(() => { _ = map.prepare([:any, :any]) }) == "a key has 1 part, but was given 2"
 }
 
 test "a scan whose fields don't match the parts is refused" {

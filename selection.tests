@@ -1,10 +1,11 @@
 // Selecting keys by conditions, reading them in pages, and removing them.
 import random
 import ./helpers {
-  FewParts, expect_rows, january, joined_pages, numbered, random_maps, texts, values, visit, visits,
+  FewParts, expect_rows, january, joined_pages, numbered, random_maps, refusal_of, texts, values,
+  visit, visits,
 }
 import ./model
-import ./tuplemap { NodeCounts }
+import ./tuplemap { Direction, NodeCounts, TupleMap }
 
 test "a selection matches a list's values whole, in any order and with repeats" {
   map = visits()
@@ -74,6 +75,16 @@ test "conditions put -0.0 before 0.0, and NaN last" {
   expect values(map.select([:any, :between(zero, :unbounded)])) == [1, 2, 4]
   expect values(map.select([:any, :between(zero, :including(:float(F64.infinity())))])) == [2, 4]
   expect values(map.select([:any, :one_of([:float(-0.0), :float(F64.nan())])])) == [1, 3]
+}
+
+test "a map with no parts has one key to select, and takes no conditions" {
+  var map = TupleMap<Int>.new([])
+  map.put([], 7)
+  direction = each(Direction.all)
+  expect values(map.select([], direction)) == [7]
+  expect values(map.select([], direction, after: [])) == []
+  expect refusal_of(() => { _ = map.prepare([:any]) }) == "a key has 0 parts, but was given 1"
+  expect map.remove_selected([]) == 1 and map.is_empty()
 }
 
 test "conditions that don't match the parts are refused, even if nothing could match" {

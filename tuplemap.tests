@@ -56,6 +56,16 @@ test "a map with no parts has room for one key" {
   expect map.remove([]) == "b" and map.is_empty()
 }
 
+test "every NaN is the same key" {
+  var map = TupleMap<Int>.new([Part { kind: :float }])
+  map.put([:float(F64.from_bits(0x7ff8_0000_0000_0000))], 1)
+  expect map.put([:float(F64.from_bits(0xffff_ffff_ffff_ffff))], 2) == 1 and map.size() == 1
+  expect rows_of(map) is [row]
+    and row.key is [:float(number)]
+    and number.is_nan()
+    and row.value == 2
+}
+
 // Puts 2,000 keys, which take every size of node, and removes them. Each round has keys of its own.
 fn bytes_to_fill_and_empty(edit map: TupleMap<Int>, round: Int) -> Int {
   first = round * 65_536
