@@ -3,7 +3,9 @@ part allowed_rules
 
 import ./field_set { FieldSet }
 import ./keys { Part, fields_stay_apart, is_field }
-import ./tree/tree { Cut, Direction, is_past, is_short_of, is_sooner, later_keys_are_past_too }
+import ./tree/tree {
+  Cut, Direction, is_past, is_past_cut, is_short_of, is_sooner, later_keys_are_past_too,
+}
 
 pub type Allowed = any | between(start: Cut, end: Cut) | listed(Listed)
 
@@ -30,7 +32,7 @@ pub fn Allowed.has(self, field: [u8]) -> Bool {
 
   match self {
     :any => true
-    :between(start, end) => start.is_before(field) and not end.is_before(field)
+    :between(start, end) => is_past_cut(field, start) and not is_past_cut(field, end)
     :listed(listed) => listed.set.has(field)
   }
 }
@@ -42,7 +44,7 @@ pub fn Allowed.is_nothing(self) -> Bool {
   match self {
     :any => false
     :between(start, end) =>
-      end.is_before(start.prefix) or (start.prefix == end.prefix and start.side is :after)
+      is_past_cut(start.prefix, end) or (start.prefix == end.prefix and start.side is :after)
     :listed(listed) => listed.ascending.is_empty()
   }
 }
@@ -72,8 +74,8 @@ internal fn Allowed.target_from(
 
   match (self, direction) {
     (:any, _) => []
-    (:between(start, _), :forwards) => if start.is_before(field) { [] } else { start.prefix }
-    (:between(_, end), :backwards) => if end.is_before(field) { end.prefix } else { [] }
+    (:between(start, _), :forwards) => if is_past_cut(field, start) { [] } else { start.prefix }
+    (:between(_, end), :backwards) => if is_past_cut(field, end) { end.prefix } else { [] }
     (:listed(listed), _) => {
       prove every other in listed.ascending { not field.starts_with(other) } by {
         fields_stay_apart(part, field, other)

@@ -128,7 +128,7 @@ internal fn encode_field(part: Part, position: Int, field: Field) -> List<u8> fa
 const sign_bit: u64 = 1 << 63
 
 // In a text or bytes, a zero is always followed by one of these, which says what it means. The end
-// is the lower, so that "a" comes before "a\0".
+// is the lesser, so that "a" comes before "a\0".
 const end_mark: u8 = 0x00
 const zero_mark: u8 = 0xff
 
@@ -138,11 +138,11 @@ inline fn write_part(edit out: List<u8>, part: Part, field: Field) {
 
   claim out == old out + part_bytes(part, field)
 
-  proof if field is :text(text) { lowering_escaped(text.bytes) }
+  proof if field is :text(text) { folding_escaped(text.bytes) }
 
   start = out.size
   write_field(edit out, field)
-  if part.ignores_case { lower(edit out[start..]) }
+  if part.ignores_case { fold_case(edit out[start..]) }
   if part.order is :descending { invert(edit out[start..]) }
 }
 
@@ -190,7 +190,7 @@ inline fn write_escaped(edit out: List<u8>, bytes: [u8]) {
   out.extend([0, end_mark])
 }
 
-fn lower(edit bytes: [u8]) {
+fn fold_case(edit bytes: [u8]) {
   claim bytes == (old bytes).lower_ascii()
 
   for edit byte in bytes { byte = byte.lower_ascii() }

@@ -25,8 +25,8 @@ internal proof fn bytes_compare_as_values_do(part: Part, a: Field, b: Field) {
     == if part.order is :descending { is_less(y, x) } else { is_less(x, y) }
 
   keys_compare([part], [a], [b])
-  lower_decides(part_bytes(part, a), part_bytes(part, b))
-  lower_decides(part_bytes(part, b), part_bytes(part, a))
+  lesser_byte_decides(part_bytes(part, a), part_bytes(part, b))
+  lesser_byte_decides(part_bytes(part, b), part_bytes(part, a))
 }
 
 internal proof fn fields_stay_apart(part: Part, a: [u8], b: [u8]) {

@@ -97,10 +97,10 @@ proof fn escaped_run(bytes: [u8], size: Int) {
 }
 
 // Escaping neither adds a letter nor changes one.
-proof fn lowering_escaped(bytes: [u8]) {
+proof fn folding_escaped(bytes: [u8]) {
   claim escaped(bytes).lower_ascii() == escaped(bytes.lower_ascii())
 
-  if bytes.size > 0 { lowering_escaped(bytes[1..]) }
+  if bytes.size > 0 { folding_escaped(bytes[1..]) }
 }
 
 proof fn key_bytes_push(parts: [Part], fields: [Field], field: Field) {

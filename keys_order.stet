@@ -8,11 +8,11 @@ pub spec fn folded(part: Part, field: Field) -> Field {
 
 // Part-by-part comparison: the first part in which the keys don't tie decides, in that part's
 // order. If one ties with the leading fields of the other, neither comes first.
-pub spec fn comes_before(parts: [Part], a: [Field], b: [Field]) -> Bool {
+pub spec fn is_before_by_parts(parts: [Part], a: [Field], b: [Field]) -> Bool {
   if parts.size == 0 or a.size == 0 or b.size == 0 { return false }
 
   (x, y) = (folded(parts[0], a[0]), folded(parts[0], b[0]))
-  if identical(x, y) { return comes_before(parts[1..], a[1..], b[1..]) }
+  if identical(x, y) { return is_before_by_parts(parts[1..], a[1..], b[1..]) }
   if parts[0].order is :descending { is_less(y, x) } else { is_less(x, y) }
 }
 
@@ -24,14 +24,14 @@ pub spec fn ties(parts: [Part], key: [Field], leading: [Field]) -> Bool {
 }
 
 // The order of whole keys. Case only counts between those that tie in every part.
-pub spec fn precedes(parts: [Part], a: [Field], b: [Field]) -> Bool {
-  if ties(parts, a, b) { comes_before_with_case(parts, a, b) } else { comes_before(parts, a, b) }
+pub spec fn is_before_by_parts_then_case(parts: [Part], a: [Field], b: [Field]) -> Bool {
+  if ties(parts, a, b) { is_before_with_case(parts, a, b) } else { is_before_by_parts(parts, a, b) }
 }
 
 // Part-by-part comparison, as if no part ignored case.
-pub spec fn comes_before_with_case(parts: [Part], a: [Field], b: [Field]) -> Bool {
+pub spec fn is_before_with_case(parts: [Part], a: [Field], b: [Field]) -> Bool {
   if parts.size == 0 or a.size == 0 or b.size == 0 { return false }
-  if identical(a[0], b[0]) { return comes_before_with_case(parts[1..], a[1..], b[1..]) }
+  if identical(a[0], b[0]) { return is_before_with_case(parts[1..], a[1..], b[1..]) }
   if parts[0].order is :descending { is_less(b[0], a[0]) } else { is_less(a[0], b[0]) }
 }
 
@@ -55,7 +55,7 @@ pub spec fn is_less_float(x: F64, y: F64) -> Bool {
 pub proof fn bytes_sort_as_keys_do(parts: [Part], a: [Field], b: [Field]) {
   require is_key(parts, a), is_key(parts, b)
 
-  claim encode(parts, a).less(encode(parts, b)) == precedes(parts, a, b)
+  claim encode(parts, a).less(encode(parts, b)) == is_before_by_parts_then_case(parts, a, b)
 
   whole_keys_compare(parts, a, b)
 }
@@ -76,9 +76,10 @@ pub proof fn leading_fields_bound_keys(parts: [Part], key: [Field], leading: [Fi
 
   claim encode(parts, key).starts_with(encode_leading(parts, leading)) == ties(parts, key, leading)
 
-  claim encode(parts, key).less(encode_leading(parts, leading)) == comes_before(parts, key, leading)
+  claim encode(parts, key).less(encode_leading(parts, leading))
+    == is_before_by_parts(parts, key, leading)
 
-  claim comes_before(parts, leading, key)
+  claim is_before_by_parts(parts, leading, key)
     == (encode_leading(parts, leading).less(encode(parts, key))
       and not encode(parts, key).starts_with(encode_leading(parts, leading)))
 
@@ -93,37 +94,38 @@ pub proof fn bytes_compare_as_fields_do(parts: [Part], key: [Field], leading: [F
   require is_key(parts, key), is_leading(parts, leading)
 
   claim whole.starts_with(start) == ties(parts, key, leading)
-  claim whole.less(start) == comes_before(parts, key, leading)
-  claim (start.less(whole) and not whole.starts_with(start)) == comes_before(parts, leading, key)
+  claim whole.less(start) == is_before_by_parts(parts, key, leading)
+  claim (start.less(whole) and not whole.starts_with(start))
+    == is_before_by_parts(parts, leading, key)
 
   keys_compare(parts, key, leading)
-  lower_whatever_follows(leading_bytes(parts, key), start, spelling_bytes(parts, key), [])
-  lower_whatever_follows(start, leading_bytes(parts, key), [], spelling_bytes(parts, key))
-  lower_decides(whole, start)
-  lower_decides(start, whole)
+  lesser_byte_whatever_follows(leading_bytes(parts, key), start, spelling_bytes(parts, key), [])
+  lesser_byte_whatever_follows(start, leading_bytes(parts, key), [], spelling_bytes(parts, key))
+  lesser_byte_decides(whole, start)
+  lesser_byte_decides(start, whole)
 }
 
 pub proof fn whole_keys_compare(parts: [Part], a: [Field], b: [Field]) {
   require is_key(parts, a), is_key(parts, b)
 
   claim key_bytes(parts, a).starts_with(key_bytes(parts, b)) == identical(a, b)
-  claim key_bytes(parts, a).less(key_bytes(parts, b)) == precedes(parts, a, b)
+  claim key_bytes(parts, a).less(key_bytes(parts, b)) == is_before_by_parts_then_case(parts, a, b)
 
   (first_a, first_b) = (leading_bytes(parts, a), leading_bytes(parts, b))
   (rest_a, rest_b) = (spelling_bytes(parts, a), spelling_bytes(parts, b))
   if ties(parts, a, b) {
     ties_have_the_same_bytes(parts, a, b)
     spellings_compare(parts, a, b)
-    lower_after_same(first_a, rest_a, rest_b)
-    lower_after_same(first_a, rest_b, rest_a)
+    lesser_byte_after_same(first_a, rest_a, rest_b)
+    lesser_byte_after_same(first_a, rest_b, rest_a)
   } else {
     keys_compare(parts, a, b)
-    lower_whatever_follows(first_a, first_b, rest_a, rest_b)
-    lower_whatever_follows(first_b, first_a, rest_b, rest_a)
+    lesser_byte_whatever_follows(first_a, first_b, rest_a, rest_b)
+    lesser_byte_whatever_follows(first_b, first_a, rest_b, rest_a)
   }
 
-  lower_decides(key_bytes(parts, a), key_bytes(parts, b))
-  lower_decides(key_bytes(parts, b), key_bytes(parts, a))
+  lesser_byte_decides(key_bytes(parts, a), key_bytes(parts, b))
+  lesser_byte_decides(key_bytes(parts, b), key_bytes(parts, a))
 }
 
 // Folding changes A to Z into a to z, and no other byte.
@@ -144,9 +146,9 @@ pub proof fn ordinary_parts_keep_case(parts: [Part], a: [Field], b: [Field]) {
   require is_key(parts, a), is_leading(parts, b), every part in parts { not part.ignores_case }
 
   claim ties(parts, a, b) == identical(a[..b.size], b)
-  claim comes_before(parts, a, b) == comes_before_with_case(parts, a, b)
-  claim comes_before(parts, b, a) == comes_before_with_case(parts, b, a)
-  claim precedes(parts, a, b) == comes_before_with_case(parts, a, b)
+  claim is_before_by_parts(parts, a, b) == is_before_with_case(parts, a, b)
+  claim is_before_by_parts(parts, b, a) == is_before_with_case(parts, b, a)
+  claim is_before_by_parts_then_case(parts, a, b) == is_before_with_case(parts, a, b)
   claim key_bytes(parts, a) == leading_bytes(parts, a)
 
   if parts.size > 0 {
@@ -154,11 +156,11 @@ pub proof fn ordinary_parts_keep_case(parts: [Part], a: [Field], b: [Field]) {
   }
 }
 
-// Whether `a` has the lower byte where the two first differ. Unlike `less`, it's false if one is
+// Whether `a` has the lesser byte where the two first differ. Unlike `less`, it's false if one is
 // the start of the other, so it still holds whatever is added after them.
-spec fn is_lower(a: [u8], b: [u8]) -> Bool {
+spec fn has_lesser_byte(a: [u8], b: [u8]) -> Bool {
   if a.size == 0 or b.size == 0 { return false }
-  if a[0] == b[0] { is_lower(a[1..], b[1..]) } else { a[0] < b[0] }
+  if a[0] == b[0] { has_lesser_byte(a[1..], b[1..]) } else { a[0] < b[0] }
 }
 
 proof fn keys_compare(parts: [Part], a: [Field], b: [Field]) {
@@ -166,12 +168,14 @@ proof fn keys_compare(parts: [Part], a: [Field], b: [Field]) {
 
   claim if ties(parts, a, b) {
     leading_bytes(parts, a).starts_with(leading_bytes(parts, b))
-      and not comes_before(parts, a, b)
-      and not comes_before(parts, b, a)
-  } else if comes_before(parts, a, b) {
-    is_lower(leading_bytes(parts, a), leading_bytes(parts, b)) and not comes_before(parts, b, a)
+      and not is_before_by_parts(parts, a, b)
+      and not is_before_by_parts(parts, b, a)
+  } else if is_before_by_parts(parts, a, b) {
+    has_lesser_byte(leading_bytes(parts, a), leading_bytes(parts, b))
+      and not is_before_by_parts(parts, b, a)
   } else {
-    is_lower(leading_bytes(parts, b), leading_bytes(parts, a)) and comes_before(parts, b, a)
+    has_lesser_byte(leading_bytes(parts, b), leading_bytes(parts, a))
+      and is_before_by_parts(parts, b, a)
   }
 
   if b.size == 0 { return }
@@ -183,12 +187,12 @@ proof fn keys_compare(parts: [Part], a: [Field], b: [Field]) {
   (x, y) = (folded(parts[0], a[0]), folded(parts[0], b[0]))
   if identical(x, y) {
     keys_compare(parts[1..], a[1..], b[1..])
-    lower_after_same(first_a, rest_a, rest_b)
-    lower_after_same(first_a, rest_b, rest_a)
+    lesser_byte_after_same(first_a, rest_a, rest_b)
+    lesser_byte_after_same(first_a, rest_b, rest_a)
   } else {
     parts_compare(parts[0], x, y)
-    lower_whatever_follows(first_a, first_b, rest_a, rest_b)
-    lower_whatever_follows(first_b, first_a, rest_b, rest_a)
+    lesser_byte_whatever_follows(first_a, first_b, rest_a, rest_b)
+    lesser_byte_whatever_follows(first_b, first_a, rest_b, rest_a)
   }
 }
 
@@ -205,11 +209,11 @@ proof fn spellings_compare(parts: [Part], a: [Field], b: [Field]) {
   require is_key(parts, a), is_key(parts, b), ties(parts, a, b)
 
   claim if identical(a, b) {
-    not comes_before_with_case(parts, a, b)
-  } else if comes_before_with_case(parts, a, b) {
-    is_lower(spelling_bytes(parts, a), spelling_bytes(parts, b))
+    not is_before_with_case(parts, a, b)
+  } else if is_before_with_case(parts, a, b) {
+    has_lesser_byte(spelling_bytes(parts, a), spelling_bytes(parts, b))
   } else {
-    is_lower(spelling_bytes(parts, b), spelling_bytes(parts, a))
+    has_lesser_byte(spelling_bytes(parts, b), spelling_bytes(parts, a))
   }
 
   if parts.size == 0 { return }
@@ -218,12 +222,12 @@ proof fn spellings_compare(parts: [Part], a: [Field], b: [Field]) {
   (rest_a, rest_b) = (spelling_bytes(parts[1..], a[1..]), spelling_bytes(parts[1..], b[1..]))
   if identical(a[0], b[0]) {
     spellings_compare(parts[1..], a[1..], b[1..])
-    lower_after_same(first_a, rest_a, rest_b)
-    lower_after_same(first_a, rest_b, rest_a)
+    lesser_byte_after_same(first_a, rest_a, rest_b)
+    lesser_byte_after_same(first_a, rest_b, rest_a)
   } else {
     parts_compare(parts[0], a[0], b[0])
-    lower_whatever_follows(first_a, first_b, rest_a, rest_b)
-    lower_whatever_follows(first_b, first_a, rest_b, rest_a)
+    lesser_byte_whatever_follows(first_a, first_b, rest_a, rest_b)
+    lesser_byte_whatever_follows(first_b, first_a, rest_b, rest_a)
   }
 }
 
@@ -231,12 +235,12 @@ proof fn parts_compare(part: Part, a: Field, b: Field) {
   require a.kind() == b.kind(), not identical(a, b)
 
   claim if (if part.order is :descending { is_less(b, a) } else { is_less(a, b) }) {
-    is_lower(exact_bytes(part, a), exact_bytes(part, b))
+    has_lesser_byte(exact_bytes(part, a), exact_bytes(part, b))
   } else {
-    is_lower(exact_bytes(part, b), exact_bytes(part, a))
+    has_lesser_byte(exact_bytes(part, b), exact_bytes(part, a))
   }
 
-  // One of the two is less, and its bytes are lower until they're inverted.
+  // One of the two is less, and it has the lesser byte until the bytes are inverted.
   if is_less(a, b) {
     fields_compare(a, b)
     inverting_reverses(field_bytes(a), field_bytes(b))
@@ -247,7 +251,7 @@ proof fn parts_compare(part: Part, a: Field, b: Field) {
 }
 
 proof fn fields_compare(a: Field, b: Field) {
-  claim if is_less(a, b) { is_lower(field_bytes(a), field_bytes(b)) }
+  claim if is_less(a, b) { has_lesser_byte(field_bytes(a), field_bytes(b)) }
 
   if a is :text(x) and b is :text(y) {
     escaping_keeps_order(x.bytes, y.bytes)
@@ -262,42 +266,44 @@ proof fn fields_compare(a: Field, b: Field) {
 proof fn numbers_compare(a: [u8], b: [u8]) {
   require a.size == b.size
 
-  claim if big_endian(a) < big_endian(b) { is_lower(a, b) }
+  claim if big_endian(a) < big_endian(b) { has_lesser_byte(a, b) }
 
   big_endian_order(a, b)
-  lower_of_same_size(a, b)
+  lesser_byte_of_same_size(a, b)
 }
 
 proof fn escaping_keeps_order(a: [u8], b: [u8]) {
-  claim if a.less(b) { is_lower(escaped(a), escaped(b)) }
+  claim if a.less(b) { has_lesser_byte(escaped(a), escaped(b)) }
 
   if a.size > 0 and b.size > 0 { escaping_keeps_order(a[1..], b[1..]) }
 }
 
 proof fn inverting_reverses(a: [u8], b: [u8]) {
-  claim if is_lower(a, b) { is_lower(inverted(b), inverted(a)) }
+  claim if has_lesser_byte(a, b) { has_lesser_byte(inverted(b), inverted(a)) }
 
   if a.size > 0 and b.size > 0 { inverting_reverses(a[1..], b[1..]) }
 }
 
-proof fn lower_of_same_size(a: [u8], b: [u8]) {
-  claim if a.size == b.size and a.less(b) { is_lower(a, b) }
+proof fn lesser_byte_of_same_size(a: [u8], b: [u8]) {
+  claim if a.size == b.size and a.less(b) { has_lesser_byte(a, b) }
 }
 
-proof fn lower_after_same(same: [u8], a: [u8], b: [u8]) {
-  claim is_lower(same + a, same + b) == is_lower(a, b)
+proof fn lesser_byte_after_same(same: [u8], a: [u8], b: [u8]) {
+  claim has_lesser_byte(same + a, same + b) == has_lesser_byte(a, b)
 
-  if same.size > 0 { lower_after_same(same[1..], a, b) }
+  if same.size > 0 { lesser_byte_after_same(same[1..], a, b) }
 }
 
-proof fn lower_whatever_follows(a: [u8], b: [u8], after_a: [u8], after_b: [u8]) {
-  claim if is_lower(a, b) { is_lower(a + after_a, b + after_b) }
+proof fn lesser_byte_whatever_follows(a: [u8], b: [u8], after_a: [u8], after_b: [u8]) {
+  claim if has_lesser_byte(a, b) { has_lesser_byte(a + after_a, b + after_b) }
 
-  if a.size > 0 and b.size > 0 { lower_whatever_follows(a[1..], b[1..], after_a, after_b) }
+  if a.size > 0 and b.size > 0 {
+    lesser_byte_whatever_follows(a[1..], b[1..], after_a, after_b)
+  }
 }
 
-proof fn lower_decides(a: [u8], b: [u8]) {
-  claim if is_lower(a, b) { a.less(b) and not a.starts_with(b) and not b.starts_with(a) }
+proof fn lesser_byte_decides(a: [u8], b: [u8]) {
+  claim if has_lesser_byte(a, b) { a.less(b) and not a.starts_with(b) and not b.starts_with(a) }
 
-  if a.size > 0 and b.size > 0 { lower_decides(a[1..], b[1..]) }
+  if a.size > 0 and b.size > 0 { lesser_byte_decides(a[1..], b[1..]) }
 }

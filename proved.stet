@@ -4,7 +4,8 @@ import ./encoded { keys_stay_apart }
 import ./keys { is_key, whole_keys_compare }
 import ./selection { conditions_suit }
 import ./tuplemap {
-  Bound, Condition, Direction, Field, Part, Prepared, Scan, TupleMap, comes_sooner, is_within,
+  Bound, Condition, Direction, Field, Part, Prepared, Scan, TupleMap, is_before_in_direction,
+  is_within,
 }
 
 pub data Row<V: Owned> { key: List<Field>, value: V }
@@ -55,8 +56,9 @@ spec fn goes_on_from<V: Owned>(scan: Scan<V>, rows: [Row<V>], map: TupleMap<V>) 
     and has_values_of(rows, map)
     and is_in_order(rows, map.parts, scan.direction())
     and every key: List<Field> {
-      not scan.will_give(key)
-        or every row in rows { comes_sooner(map.parts, row.key, key, scan.direction()) }
+      not scan.will_give(key) or every row in rows {
+        is_before_in_direction(map.parts, row.key, key, scan.direction())
+      }
     }
 }
 
@@ -157,8 +159,8 @@ proof fn order_is_strict(parts: [Part], key: [Field]) {
 
   claim every other: List<Field> {
     if is_key(parts, other) {
-      not (comes_sooner(parts, key, other, :forwards)
-        and comes_sooner(parts, key, other, :backwards))
+      not (is_before_in_direction(parts, key, other, :forwards)
+        and is_before_in_direction(parts, key, other, :backwards))
     }
   } by {
     // Keys are ordered as their bytes are.
@@ -177,7 +179,9 @@ spec fn has_values_of<V: Owned>(rows: [Row<V>], map: TupleMap<V>) -> Bool {
 
 spec fn is_in_order<V: Owned>(rows: [Row<V>], parts: [Part], direction: Direction) -> Bool {
   every j in 0..rows.size {
-    every i in 0..j { comes_sooner(parts, rows[i].key, rows[j].key, direction) }
+    every i in 0..j {
+      is_before_in_direction(parts, rows[i].key, rows[j].key, direction)
+    }
   }
 }
 

@@ -65,7 +65,9 @@ pub fn Selection.spelled_as(parts: [Part], leading: [Field]) -> Selection {
       }
     }
 
-    if parts[position].ignores_case { spellings.limit(position, leading[position..position + 1]) }
+    if parts[position].ignores_case {
+      spellings.restrict(position, leading[position..position + 1])
+    }
   }
 
   Selection { parts: proof_only(parts), allowed: [], spellings }
@@ -92,7 +94,7 @@ pub fn Selection.new(parts: [Part], conditions: [Condition]) -> Selection fails 
 
     allowed.push(condition.allowed(parts[position], position))
     if parts[position].ignores_case and condition is :one_of(values) {
-      spellings.limit(position, values)
+      spellings.restrict(position, values)
     }
   }
 
@@ -191,9 +193,9 @@ fn Limit.cut(self, part: Part, position: Int, outer: Side, inner: Side) -> Cut f
   claim if succeeds { result.prefix.size == 0 or is_field(part, result.prefix) }
   claim every field: Field {
     if succeeds and outer != inner and field.kind() == part.kind {
-      is_lower = (outer is :before) == (part.order is :ascending)
+      is_lower_limit = (outer is :before) == (part.order is :ascending)
       (is_past(part_bytes(part, field), result.prefix, result.side) == (outer is :before))
-        == if is_lower { @is_below(part, field) } else { @is_above(part, field) }
+        == if is_lower_limit { @is_below(part, field) } else { @is_above(part, field) }
     }
   } by {
     if self is (:including(value) | :excluding(value)) {

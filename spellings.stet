@@ -19,7 +19,7 @@ pub fn Spellings.new() -> Spellings {
 }
 
 // Allows only these spellings of the part at this position.
-pub fn Spellings.limit(edit self, position: Size, values: [Field]) {
+pub fn Spellings.restrict(edit self, position: Size, values: [Field]) {
   claim every key: List<Field> {
     if key.get(position) is some(field) and field.kind() is :text {
       @holds(key) == ((old self).holds(key) and any value in values { identical(value, field) })

@@ -10,8 +10,8 @@ part tuplemap_rules
 
 import ./encoded { has_encoded_keys, keys_stay_apart }
 import ./keys {
-  bytes_compare_as_fields_do, comes_before, is_key, is_leading, key_bytes, leading_bytes, precedes,
-  ties, whole_keys_compare,
+  bytes_compare_as_fields_do, is_before_by_parts, is_before_by_parts_then_case, is_key, is_leading,
+  key_bytes, leading_bytes, ties, whole_keys_compare,
 }
 import ./prepared as preparing { HeldSelection }
 import ./selection { Selection, conditions_suit, explains_conditions, meets_all }
@@ -193,7 +193,8 @@ pub Scan<V> is Iterator {
         and identical(@value_of(entry.key), some(entry.value))
         and every key: List<Field> {
           @will_give(key) == ((old self).will_give(key) and not identical(key, entry.key))
-            and (not @will_give(key) or comes_sooner(@parts, entry.key, key, @direction()))
+            and (not @will_give(key)
+              or is_before_in_direction(@parts, entry.key, key, @direction()))
         }
     } else {
       every key: List<Field> { not (old self).will_give(key) and not @will_give(key) }
@@ -309,7 +310,11 @@ pub fn TupleMap.select(
     result.is_of(self) and result.direction() == direction and every key: List<Field> {
       result.will_give(key)
         == (@selects(key, conditions)
-          and if after is some(last) { comes_sooner(@parts, last, key, direction) } else { true })
+          and if after is some(last) {
+            is_before_in_direction(@parts, last, key, direction)
+          } else {
+            true
+          })
     }
   }
 
@@ -357,7 +362,11 @@ pub fn TupleMap.select_prepared(
     result.is_of(self) and result.direction() == direction and every key: List<Field> {
       result.will_give(key)
         == (@selects(key, conditions)
-          and if after is some(last) { comes_sooner(@parts, last, key, direction) } else { true })
+          and if after is some(last) {
+            is_before_in_direction(@parts, last, key, direction)
+          } else {
+            true
+          })
     }
   }
 
@@ -384,7 +393,11 @@ fn TupleMap.scan_after(
       result.will_give(key)
         == (@value_of(key) is not none
           and (old selected).get().matches(key_bytes(@parts, key))
-          and if after is some(last) { comes_sooner(@parts, last, key, direction) } else { true })
+          and if after is some(last) {
+            is_before_in_direction(@parts, last, key, direction)
+          } else {
+            true
+          })
     }
   }
 
@@ -407,9 +420,9 @@ fn TupleMap.cut(self, leading: [Field], side: Side) -> Cut {
       if is_key(@parts, key) {
         is_past(key_bytes(@parts, key), result.prefix, result.side)
           == if side is :before {
-            not comes_before(@parts, key, leading)
+            not is_before_by_parts(@parts, key, leading)
           } else {
-            comes_before(@parts, leading, key)
+            is_before_by_parts(@parts, leading, key)
           }
       }
     }

@@ -36,9 +36,18 @@ pub spec fn Scan.will_give(self, key: [Field]) -> Bool {
 
 pub spec fn Scan.direction(self) -> Direction { @walk.direction }
 
-// Whether a scan in this direction comes to `a` before `b`.
-pub spec fn comes_sooner(parts: [Part], a: [Field], b: [Field], direction: Direction) -> Bool {
-  if direction is :forwards { precedes(parts, a, b) } else { precedes(parts, b, a) }
+// Whether a scan in this direction comes to the whole key `a` before `b`.
+pub spec fn is_before_in_direction(
+  parts: [Part],
+  a: [Field],
+  b: [Field],
+  direction: Direction,
+) -> Bool {
+  if direction is :forwards {
+    is_before_by_parts_then_case(parts, a, b)
+  } else {
+    is_before_by_parts_then_case(parts, b, a)
+  }
 }
 
 // The value that the scan's map has under a key, if any.
@@ -72,14 +81,14 @@ pub spec fn Bound.is_refused_for(self, mismatch: Mismatch, parts: [Part]) -> Boo
 pub spec fn is_within(parts: [Part], key: [Field], start: Bound, end: Bound) -> Bool {
   has_started = match start {
     :unbounded => true
-    :including(fields) => not comes_before(parts, key, fields)
-    :excluding(fields) => comes_before(parts, fields, key)
+    :including(fields) => not is_before_by_parts(parts, key, fields)
+    :excluding(fields) => is_before_by_parts(parts, fields, key)
   }
 
   has_started and match end {
     :unbounded => true
-    :including(fields) => not comes_before(parts, fields, key)
-    :excluding(fields) => comes_before(parts, key, fields)
+    :including(fields) => not is_before_by_parts(parts, fields, key)
+    :excluding(fields) => is_before_by_parts(parts, key, fields)
   }
 }
 
@@ -92,10 +101,11 @@ proof fn cuts_fall_between_keys(parts: [Part], leading: [Field]) {
   claim every key: List<Field> {
     if is_key(parts, key) {
       bytes = key_bytes(parts, key)
-      is_past(bytes, prefix, :before) == not comes_before(parts, key, leading)
-        and is_past(bytes, prefix, :after) == comes_before(parts, leading, key)
+      is_past(bytes, prefix, :before) == not is_before_by_parts(parts, key, leading)
+        and is_past(bytes, prefix, :after) == is_before_by_parts(parts, leading, key)
         and ties(parts, key, leading)
-          == not (comes_before(parts, key, leading) or comes_before(parts, leading, key))
+          == not (is_before_by_parts(parts, key, leading)
+            or is_before_by_parts(parts, leading, key))
     }
   } by {
     bytes_compare_as_fields_do(parts, key, leading)
@@ -111,10 +121,10 @@ proof fn cuts_fall_beside_a_key(parts: [Part], middle: [Field]) {
   claim every key: List<Field> {
     if is_key(parts, key) {
       bytes = key_bytes(parts, key)
-      is_past(bytes, prefix, :before) == not precedes(parts, key, middle)
-        and is_past(bytes, prefix, :after) == precedes(parts, middle, key)
-        and prefix.less(bytes) == precedes(parts, middle, key)
-        and bytes.less(prefix) == precedes(parts, key, middle)
+      is_past(bytes, prefix, :before) == not is_before_by_parts_then_case(parts, key, middle)
+        and is_past(bytes, prefix, :after) == is_before_by_parts_then_case(parts, middle, key)
+        and prefix.less(bytes) == is_before_by_parts_then_case(parts, middle, key)
+        and bytes.less(prefix) == is_before_by_parts_then_case(parts, key, middle)
     }
   } by {
     whole_keys_compare(parts, key, middle)

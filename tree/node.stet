@@ -181,18 +181,18 @@ fn SortedNode.count_before(self, gap: Gap) -> Int {
   claim 0 <= result <= @count
   claim every at in 0..Int(@count) { (at < result) == (@bytes[at] < gap) }
 
-  proof lower_bytes_come_first(@bytes[..@count], gap)
+  proof lesser_bytes_come_first(@bytes[..@count], gap)
   @bytes[..@count].count(byte => byte < gap)
 }
 
-proof fn lower_bytes_come_first(bytes: [u8], gap: Int) {
+proof fn lesser_bytes_come_first(bytes: [u8], gap: Int) {
   require every j in 0..bytes.size {
     every i in 0..j { bytes[i] < bytes[j] }
   }
 
   claim every at in 0..bytes.size { (at < bytes.count(byte => byte < gap)) == (bytes[at] < gap) }
 
-  if bytes.size > 0 { lower_bytes_come_first(bytes[..bytes.size - 1], gap) }
+  if bytes.size > 0 { lesser_bytes_come_first(bytes[..bytes.size - 1], gap) }
 }
 
 // A byte's slot is 0 if it has no child, and otherwise 1 more than its child's position. The first

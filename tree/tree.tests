@@ -133,7 +133,7 @@ fn random_cut(edit rng: Rng, spread: Int) -> Cut {
   Cut { prefix, side: if rng.chance(0.5) { :before } else { :after } }
 }
 
-fn is_beyond(key: [u8], cut: Cut) -> Bool {
+fn is_plainly_past(key: [u8], cut: Cut) -> Bool {
   start = key.first_items(cut.prefix.size)
   if cut.side is :before { start >= cut.prefix } else { start > cut.prefix }
 }
@@ -155,7 +155,7 @@ test "a walk gives the keys between its cuts, in order" (seed: Int, spread: Spre
       random_cut(edit rng, spread)
     }
 
-    expected = keys.filter(key => is_beyond(key, start) and not is_beyond(key, end))
+    expected = keys.filter(key => is_plainly_past(key, start) and not is_plainly_past(key, end))
     expect tree.walk(start, end).map(item => copy item.key) == expected
     expect tree.walk(start, end).all(item => model.get(item.key) == item.value)
     expect tree.walk(end, start, :backwards).map(item => copy item.key) == expected.reversed()
@@ -176,7 +176,7 @@ test "skipping reaches a cut in a few steps, and passes no key beyond it" (
       cut = random_cut(edit rng, spread)
       var walk = tree.walk(start, end, direction), skips = 0, found = List<Int>()
       while walk.next() is some(item) {
-        if cut.is_behind(item.key, direction) {
+        if is_beyond_cut(item.key, cut, direction) {
           found.push(item.value)
         } else {
           walk.skip_toward(cut.prefix, item.key, 0)

@@ -27,16 +27,22 @@ fn gap_beyond(byte: u8, direction: Direction) -> Gap {
   if direction is :forwards { Int(byte) + 1 } else { byte }
 }
 
-fn Cut.is_behind(self, key: [u8], direction: Direction) -> Bool {
-  claim result == is_beyond(key, @prefix, @side, direction)
+// Whether a walk in this direction comes to the cut before the key.
+fn is_beyond_cut(key: [u8], cut: Cut, direction: Direction) -> Bool {
+  claim result == is_beyond(key, cut.prefix, cut.side, direction)
 
-  @is_before(key) == (direction is :forwards)
+  is_past_cut(key, cut) == (direction is :forwards)
 }
 
-pub fn Cut.is_before(self, key: [u8]) -> Bool {
-  claim result == is_past(key, @prefix, @side)
+// Whether the key comes after the cut, in the tree's own order.
+pub fn is_past_cut(key: [u8], cut: Cut) -> Bool {
+  claim result == is_past(key, cut.prefix, cut.side)
 
-  if @prefix.is_empty() or key.starts_with(@prefix) { @side is :before } else { @prefix.less(key) }
+  if cut.prefix.is_empty() or key.starts_with(cut.prefix) {
+    cut.side is :before
+  } else {
+    cut.prefix.less(key)
+  }
 }
 
 pub data Item<V: Owned> { key: [u8], value: read V }
@@ -104,7 +110,7 @@ pub fn Tree.walk(self, start: Cut, take end: Cut, direction: Direction = :forwar
   }
 
   // Any keys below the link are all on the same side of the cut as the nearest one.
-  pending = if start.is_behind(nearest, direction) { link } else { no_link }
+  pending = if is_beyond_cut(nearest, start, direction) { link } else { no_link }
   prove every leaf: Link {
     if @trunk.shape.has_leaf(leaf) {
       is_ahead(@trunk.shape, direction, path, pending, @trunk.shape.prefix(leaf))
@@ -138,7 +144,7 @@ pub Walk<V> is Iterator {
     proof @tree.trunk.shape.keys_have_one_leaf()
     link = try @next_leaf()
     leaf = @tree.leaf(link)
-    if @end.is_behind(leaf.key.bytes(), @direction) {
+    if is_beyond_cut(leaf.key.bytes(), @end, @direction) {
       prove every key: List<u8> {
         if not is_sooner(key, leaf.key.bytes(), @direction) {
           is_beyond(key, @end.prefix, @end.side, @direction)
