@@ -1,6 +1,6 @@
 // Conditions whose lists have been encoded, sorted and hashed once, for any number of scans.
 import ./keys { Mismatch, Part }
-import ./selection { Condition, Selection, conditions_suit, explains_conditions }
+import ./selection { Condition, HeldSelection, Selection, conditions_suit, explains_conditions }
 
 // The selection only suits the parts that it was made for, so the conditions are kept for others.
 pub type Prepared {
@@ -19,16 +19,6 @@ internal fn Prepared.new(parts: [Part], conditions: [Condition]) -> Prepared fai
 
   selection = Selection(parts, conditions)
   Prepared { conditions, parts, selection }
-}
-
-// A scan has a selection of its own, or borrows a prepared one.
-pub type HeldSelection = own(Selection) | borrowed(read Selection)
-
-pub fn HeldSelection.get(self) -> read Selection {
-  match self {
-    :own(selection) => selection
-    :borrowed(selection) => selection
-  }
 }
 
 internal fn Prepared.selection_for(self, parts: [Part]) -> HeldSelection fails Mismatch {

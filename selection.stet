@@ -32,6 +32,16 @@ pub type Selection {
 }
   claim are_of(@allowed, @parts)
 
+// A scan has a selection of its own, or borrows a prepared one.
+pub type HeldSelection = own(Selection) | borrowed(read Selection)
+
+pub fn HeldSelection.get(self) -> read Selection {
+  match self {
+    :own(selection) => selection
+    :borrowed(selection) => selection
+  }
+}
+
 pub fn Selection.everything(parts: [Part]) -> Selection {
   claim result.parts == parts
   claim every key: List<Field> {
@@ -204,7 +214,7 @@ fn Limit.cut(self, part: Part, position: Int, outer: Side, inner: Side) -> Cut f
   }
 
   match self {
-    :unbounded => Cut { prefix: [], side: outer }
+    :unbounded => if outer is :before { Cut.very_start() } else { Cut.very_end() }
     :including(value) => Cut { prefix: encode_field(part, position, value), side: outer }
     :excluding(value) => Cut { prefix: encode_field(part, position, value), side: inner }
   }
@@ -327,7 +337,7 @@ internal fn Selection.remove_from<V: Owned>(self, parts: [Part], edit tree: Tree
   claim never panics
   claim terminates
 
-  var start = Cut { prefix: [], side: :before }
+  var start = Cut.very_start()
   loop {
     invariant @only_loses_matches(old tree, tree)
     invariant every key: List<u8> {
@@ -363,7 +373,7 @@ fn Selection.batch_after<V: Owned>(
   claim never panics
   claim terminates
 
-  var batch = List<List<u8>>(), walk = tree.walk(start, Cut { prefix: [], side: :after })
+  var batch = List<List<u8>>(), walk = tree.walk(start, Cut.very_end())
   spec whole = walk
   while batch.size < batch_size {
     invariant identical(walk.tree, tree) and walk.direction is :forwards

@@ -13,10 +13,10 @@ import ./keys {
   bytes_compare_as_fields_do, is_before_by_parts, is_before_by_parts_then_case, is_key, is_leading,
   key_bytes, leading_bytes, ties, whole_keys_compare,
 }
-import ./prepared as preparing { HeldSelection }
-import ./selection { Selection, conditions_suit, explains_conditions, meets_all }
+import ./prepared as preparing
+import ./selection { HeldSelection, Selection, conditions_suit, explains_conditions, meets_all }
 import ./tree/nodes
-import ./tree/tree { Cut, Side, Tree, Walk, far_side, is_past, near_side }
+import ./tree/tree { Cut, Side, Tree, Walk, is_past }
 
 pub type Part = keys.Part
 pub type Kind = keys.Kind
@@ -218,8 +218,7 @@ pub fn TupleMap.entries(self, direction: Direction = :forwards) -> Scan<V> {
   claim never panics
   claim terminates
 
-  all = Selection.everything(@parts)
-  @scan(Cut { prefix: [], side: :before }, Cut { prefix: [], side: :after }, all, direction)
+  @scan(Cut.very_start(), Cut.very_end(), :own(Selection.everything(@parts)), direction)
 }
 
 // Scans the keys whose leading fields equal these. A field is matched whole, so "east" doesn't
@@ -243,7 +242,7 @@ pub fn TupleMap.starting_with(self, leading: [Field], direction: Direction = :fo
   prefix = keys.encode_leading(@parts, leading)
   proof cuts_fall_between_keys(@parts, leading)
   spelled = Selection.spelled_as(@parts, leading)
-  @scan(Cut { prefix, side: :before }, Cut { prefix, side: :after }, spelled, direction)
+  @scan(Cut { prefix, side: :before }, Cut { prefix, side: :after }, :own(spelled), direction)
 }
 
 // Scans from one bound to another, in the map's order. So on a descending part, `start` has the
@@ -268,18 +267,18 @@ pub fn TupleMap.range(self, start: Bound, end: Bound, direction: Direction = :fo
   claim terminates
 
   first = match start {
-    :unbounded => @cut([], :before)
+    :unbounded => Cut.very_start()
     :including(fields) => @cut(fields, :before)
     :excluding(fields) => @cut(fields, :after)
   }
 
   last = match end {
-    :unbounded => @cut([], :after)
+    :unbounded => Cut.very_end()
     :including(fields) => @cut(fields, :after)
     :excluding(fields) => @cut(fields, :before)
   }
 
-  @scan(first, last, Selection.everything(@parts), direction)
+  @scan(first, last, :own(Selection.everything(@parts)), direction)
 }
 
 // Scans the keys whose every field meets the condition at its position. If there are fewer
@@ -295,33 +294,15 @@ pub fn TupleMap.select(
 ) -> Scan<V> fails Mismatch {
   from self
 
-  spec is_suited = conditions_suit(@parts, conditions)
-
-  claim succeeds == (is_suited and if after is some(last) { is_key(@parts, last) } else { true })
-  claim if fails mismatch {
-    if is_suited {
-      after is some(last) and mismatch.explains_key(@parts, last)
-    } else {
-      explains_conditions(mismatch, @parts, conditions)
-    }
-  }
-
-  claim if succeeds {
-    result.is_of(self) and result.direction() == direction and every key: List<Field> {
-      result.will_give(key)
-        == (@selects(key, conditions)
-          and if after is some(last) {
-            is_before_in_direction(@parts, last, key, direction)
-          } else {
-            true
-          })
-    }
-  }
-
+  claim succeeds == selection_suits(@parts, conditions, after)
+  claim if fails mismatch { explains_selection(mismatch, @parts, conditions, after) }
+  claim if succeeds { result.gives_selection(self, conditions, direction, after) }
   claim never panics
   claim terminates
 
-  @scan_after(:own(Selection(@parts, conditions)), direction, after)
+  selected = Selection(@parts, conditions)
+  (first, last) = @cuts_to_resume(after, direction)
+  @scan(first, last, :own(selected), direction)
 }
 
 // Does the work on these conditions' lists that `select` would repeat for every page. The result
@@ -347,69 +328,40 @@ pub fn TupleMap.select_prepared(
   from self, prepared
 
   spec conditions = prepared.conditions
-  spec is_suited = conditions_suit(@parts, conditions)
 
-  claim succeeds == (is_suited and if after is some(last) { is_key(@parts, last) } else { true })
-  claim if fails mismatch {
-    if is_suited {
-      after is some(last) and mismatch.explains_key(@parts, last)
-    } else {
-      explains_conditions(mismatch, @parts, conditions)
-    }
-  }
-
-  claim if succeeds {
-    result.is_of(self) and result.direction() == direction and every key: List<Field> {
-      result.will_give(key)
-        == (@selects(key, conditions)
-          and if after is some(last) {
-            is_before_in_direction(@parts, last, key, direction)
-          } else {
-            true
-          })
-    }
-  }
-
+  claim succeeds == selection_suits(@parts, conditions, after)
+  claim if fails mismatch { explains_selection(mismatch, @parts, conditions, after) }
+  claim if succeeds { result.gives_selection(self, conditions, direction, after) }
   claim never panics
   claim terminates
 
-  @scan_after(prepared.selection_for(@parts), direction, after)
+  selected = prepared.selection_for(@parts)
+  (first, last) = @cuts_to_resume(after, direction)
+  @scan(first, last, selected, direction)
 }
 
-fn TupleMap.scan_after(
-  self,
-  take selected: HeldSelection,
-  direction: Direction,
-  after: [Field]?,
-) -> Scan<V> fails Mismatch {
-  from self, selected
-
-  proved require selected.get().parts == @parts
-
-  claim succeeds == if after is some(last) { is_key(@parts, last) } else { true }
+// Returns the cuts around the keys that a scan in this direction comes to after the given one.
+fn TupleMap.cuts_to_resume(self, after: [Field]?, direction: Direction) -> (Cut, Cut) {
+  claim succeeds == is_key_or_none(@parts, after)
   claim if fails mismatch { after is some(last) and mismatch.explains_key(@parts, last) }
   claim if succeeds {
-    result.is_of(self) and result.direction() == direction and every key: List<Field> {
-      result.will_give(key)
-        == (@value_of(key) is not none
-          and (old selected).get().matches(key_bytes(@parts, key))
-          and if after is some(last) {
-            is_before_in_direction(@parts, last, key, direction)
-          } else {
-            true
-          })
+    every key: List<Field> {
+      if is_key(@parts, key) {
+        bytes = key_bytes(@parts, key)
+        (is_past(bytes, result.0.prefix, result.0.side)
+            and not is_past(bytes, result.1.prefix, result.1.side))
+          == is_still_to_come(@parts, key, after, direction)
+      }
     }
   }
 
-  start = if after is some(key) {
-    proof if is_key(@parts, key) { cuts_fall_beside_a_key(@parts, key) }
-    Cut { prefix: keys.encode(@parts, key), side: far_side(direction) }
-  } else {
-    Cut { prefix: [], side: near_side(direction) }
+  last = after else return (Cut.very_start(), Cut.very_end())
+  prefix = keys.encode(@parts, last)
+  proof cuts_fall_beside_a_key(@parts, last)
+  match direction {
+    :forwards => (Cut { prefix, side: :after }, Cut.very_end())
+    :backwards => (Cut.very_start(), Cut { prefix, side: :before })
   }
-
-  end = Cut { prefix: [], side: far_side(direction) }
-  Scan { parts: @parts, walk: @tree.walk(start, end, direction), selection: selected }
 }
 
 fn TupleMap.cut(self, leading: [Field], side: Side) -> Cut {
@@ -433,17 +385,18 @@ fn TupleMap.cut(self, leading: [Field], side: Side) -> Cut {
   Cut { prefix: keys.encode_leading(@parts, leading), side }
 }
 
+// Every scan starts here. The cuts are in the map's order, whatever the direction.
 fn TupleMap.scan(
   self,
   take first: Cut,
   take last: Cut,
-  take selected: Selection,
+  take selected: HeldSelection,
   direction: Direction,
 ) -> Scan<V> {
-  from self
+  from self, selected
 
-  proved require selected.parts == @parts
+  proved require selected.get().parts == @parts
 
   (start, end) = if direction is :forwards { (first, last) } else { (last, first) }
-  Scan { parts: @parts, walk: @tree.walk(start, end, direction), selection: :own(selected) }
+  Scan { parts: @parts, walk: @tree.walk(start, end, direction), selection: selected }
 }

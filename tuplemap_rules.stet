@@ -92,6 +92,54 @@ pub spec fn is_within(parts: [Part], key: [Field], start: Bound, end: Bound) -> 
   }
 }
 
+// `select` and `select_prepared` make the same three promises. The first is that they succeed just
+// when this holds.
+pub spec fn selection_suits(parts: [Part], conditions: [Condition], after: [Field]?) -> Bool {
+  conditions_suit(parts, conditions) and is_key_or_none(parts, after)
+}
+
+// The second is that a refusal truly says why, and blames the conditions before the key.
+pub spec fn explains_selection(
+  mismatch: Mismatch,
+  parts: [Part],
+  conditions: [Condition],
+  after: [Field]?,
+) -> Bool {
+  if conditions_suit(parts, conditions) {
+    after is some(last) and mismatch.explains_key(parts, last)
+  } else {
+    explains_conditions(mismatch, parts, conditions)
+  }
+}
+
+// The third is that the scan has just the selected keys that are still to come.
+pub spec fn Scan.gives_selection(
+  self,
+  map: TupleMap<V>,
+  conditions: [Condition],
+  direction: Direction,
+  after: [Field]?,
+) -> Bool {
+  @is_of(map) and @direction() == direction and every key: List<Field> {
+    @will_give(key)
+      == (map.selects(key, conditions) and is_still_to_come(map.parts, key, after, direction))
+  }
+}
+
+pub spec fn is_key_or_none(parts: [Part], after: [Field]?) -> Bool {
+  if after is some(last) { is_key(parts, last) } else { true }
+}
+
+// Whether a scan that resumes after a key, or else starts afresh, has yet to come to this one.
+pub spec fn is_still_to_come(
+  parts: [Part],
+  key: [Field],
+  after: [Field]?,
+  direction: Direction,
+) -> Bool {
+  if after is some(last) { is_before_in_direction(parts, last, key, direction) } else { true }
+}
+
 // The cuts on each side of some fields' bytes split the keys as comparing with those fields does.
 proof fn cuts_fall_between_keys(parts: [Part], leading: [Field]) {
   spec prefix = leading_bytes(parts, leading)

@@ -149,12 +149,7 @@ test "a walk gives the keys between its cuts, in order" (seed: Int, spread: Spre
   keys = model.keys().sorted()
   for _ in 0..20 {
     start = random_cut(edit rng, spread)
-    end = if rng.chance(0.3) {
-      Cut { prefix: [], side: :after }
-    } else {
-      random_cut(edit rng, spread)
-    }
-
+    end = if rng.chance(0.3) { Cut.very_end() } else { random_cut(edit rng, spread) }
     expected = keys.filter(key => is_plainly_past(key, start) and not is_plainly_past(key, end))
     expect tree.walk(start, end).map(item => copy item.key) == expected
     expect tree.walk(start, end).all(item => model.get(item.key) == item.value)
@@ -170,8 +165,8 @@ test "skipping reaches a cut in a few steps, and passes no key beyond it" (
   for value in 0..200 { _ = tree.put(random_key(edit rng, spread), value) }
 
   for direction in Direction.all {
-    start = Cut { prefix: [], side: near_side(direction) }
-    end = Cut { prefix: [], side: far_side(direction) }
+    (first, last) = (Cut.very_start(), Cut.very_end())
+    (start, end) = if direction is :forwards { (first, last) } else { (last, first) }
     for _ in 0..10 {
       cut = random_cut(edit rng, spread)
       var walk = tree.walk(start, end, direction), skips = 0, found = List<Int>()
@@ -193,10 +188,9 @@ test "skipping reaches a cut in a few steps, and passes no key beyond it" (
 test "a walk that has ended stays ended" {
   var tree = Tree<Int>.new()
   for key in ["a", "b", "c"] { _ = tree.put(key, 0) }
-  var walk = tree.walk(Cut { prefix: [], side: :before }, Cut { prefix: ['a'], side: :after })
+  var walk = tree.walk(Cut.very_start(), Cut { prefix: ['a'], side: :after })
   expect walk.next() is not none and walk.next() is none and walk.next() is none
 
-  walk =
-    tree.walk(Cut { prefix: [], side: :after }, Cut { prefix: ['b'], side: :after }, :backwards)
+  walk = tree.walk(Cut.very_end(), Cut { prefix: ['b'], side: :after }, :backwards)
   expect walk.next() is not none and walk.next() is none and walk.next() is none
 }

@@ -1,21 +1,15 @@
 // Visiting a tree's keys in order or in reverse, between two cuts.
 part of tree
 
-// A place in the order of keys: just before all that start with the prefix, or just after them. So
-// with no prefix, it's the very start or the very end.
+// A place in the order of keys: just before all that start with the prefix, or just after them.
 pub data Cut { prefix: List<u8>, side: Side }
 pub type Side = before | after
 
+// Every key starts with the empty prefix, so these are before them all and after them all.
+pub fn Cut.very_start() -> Cut { Cut { prefix: [], side: :before } }
+pub fn Cut.very_end() -> Cut { Cut { prefix: [], side: :after } }
+
 pub type Direction = forwards | backwards
-
-// A walk comes to a prefix's keys from their near side, and leaves them by the far one.
-pub fn near_side(direction: Direction) -> Side {
-  if direction is :forwards { :before } else { :after }
-}
-
-pub fn far_side(direction: Direction) -> Side {
-  if direction is :forwards { :after } else { :before }
-}
 
 // The gap that a walk is at when it enters a node.
 fn first_gap(direction: Direction) -> Gap {

@@ -17,6 +17,15 @@ pub spec fn is_sooner(a: [u8], b: [u8], direction: Direction) -> Bool {
   if direction is :forwards { a.less(b) } else { b.less(a) }
 }
 
+// A walk comes to a prefix's keys from their near side, and leaves them by the far one.
+spec fn near_side(direction: Direction) -> Side {
+  if direction is :forwards { :before } else { :after }
+}
+
+spec fn far_side(direction: Direction) -> Side {
+  if direction is :forwards { :after } else { :before }
+}
+
 // Whether a key comes after a gap in the node that has this prefix.
 spec fn is_past_gap(key: [u8], prefix: [u8], gap: Int) -> Bool {
   if begins(key, prefix) {
