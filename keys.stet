@@ -9,7 +9,7 @@
 
 pub module
 
-part keys_fields, keys_format, keys_order, keys_round_trip
+part keys_field_proofs, keys_format, keys_order, keys_round_trip
 
 import time { Date }
 

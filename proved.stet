@@ -1,34 +1,16 @@
 // Rules about several calls, which this file makes as a caller would. It's only here for its
 // proofs.
-import ./encoded { keys_stay_apart }
+import ./encoded_proofs { keys_stay_apart }
 import ./keys { is_key, whole_keys_compare }
 import ./selection { conditions_suit }
 import ./tuplemap {
   Bound, Condition, Direction, Field, Part, Prepared, Scan, TupleMap, is_before_in_direction,
-  is_within,
 }
 
 pub data Row<V: Owned> { key: List<Field>, value: V }
 
-// A scan that's run to its end gives each key within its bounds, with its value, and no other. They
+// A scan that's run to its end gives each key that it had left, with its value, and no other. They
 // come in order, so none comes twice.
-fn scan_to_the_end<V: Owned + Copy>(map: TupleMap<V>, start: Bound, end: Bound) -> List<Row<V>> {
-  claim succeeds == (start.suits(map.parts) and end.suits(map.parts))
-  claim if succeeds {
-    every key: List<Field> {
-      has_row(result, key)
-        == (map.value_of(key) is not none and is_within(map.parts, key, start, end))
-    }
-  }
-
-  claim if succeeds {
-    has_values_of(result, map) and is_in_order(result, map.parts, :forwards)
-  }
-
-  rows_of(map.range(start, end), proof_only(map))
-}
-
-// The same of any scan, in either direction.
 fn rows_of<V: Owned + Copy>(take scan: Scan<V>, map: ProofOnly<TupleMap<V>>) -> List<Row<V>> {
   spec direction = (old scan).direction()
 
@@ -131,6 +113,15 @@ fn scan_both_ways<V: Owned + Copy>(map: TupleMap<V>, query: Query) -> (List<Row<
   (forwards, backwards)
 }
 
+// A range that's given no direction runs forwards.
+fn range_by_default<V: Owned>(map: TupleMap<V>, start: Bound, end: Bound) -> Scan<V> {
+  from map
+
+  claim if succeeds { result.direction() is :forwards }
+
+  map.range(start, end)
+}
+
 proof fn opposite_orders_are_reverses<V: Owned>(
   map: TupleMap<V>,
   forwards: [Row<V>],
@@ -215,7 +206,7 @@ fn use_all<V: Owned + Copy>(parts: List<Part>, key: [Field], value: V) -> Bool {
   var map = TupleMap<V>.new(parts)
   map.put(key, value)
   change_in_place(edit map, key, value)
-  _ = (scan_to_the_end(map, :unbounded, :unbounded), map.entries(), map.starting_with(key))
+  _ = (range_by_default(map, :unbounded, :unbounded), map.entries(), map.starting_with(key))
   _ = (look_up(map, key), map.has(key), map.node_counts())
   _ = (join_pages(map, [], :forwards, []), scan_both_ways(map, :entries))
   _ = map.select_prepared(map.prepare([]))

@@ -2,10 +2,10 @@
 //
 // Keys are tested as bytes, so only those that match are decoded. A key that doesn't match says how
 // far the walk can skip: its first wrong field is also wrong for the keys next to it.
-part selection_bytes, selection_rules
+part selection_proofs, selection_rules
 
 import ./allowed { Allowed, Listed }
-import ./encoded { encodings_stay_apart, has_encoded_keys, is_encoded }
+import ./encoded_proofs { encodings_stay_apart, has_encoded_keys, is_encoded }
 import ./keys {
   Field, Kind, Mismatch, Part, bytes_compare_as_values_do, encode_field, fields_stay_apart, folded,
   is_field, is_key, is_less, key_bytes, leading_bytes, part_bytes, spelling_bytes,

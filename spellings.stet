@@ -1,6 +1,6 @@
 // The spellings that a selection asks for, in parts that ignore case. Such a part's bytes are the
 // same for every spelling, so the keys that they let through are decoded and tested here.
-import ./encoded { is_encoded }
+import ./encoded_proofs { is_encoded }
 import ./keys { Field, Part, is_key, key_bytes }
 
 pub type Spellings { lists: List<Choices> }

@@ -8,7 +8,7 @@ pub module
 
 part tuplemap_rules
 
-import ./encoded { has_encoded_keys, keys_stay_apart }
+import ./encoded_proofs { has_encoded_keys, keys_stay_apart }
 import ./keys {
   bytes_compare_as_fields_do, is_before_by_parts, is_before_by_parts_then_case, is_key, is_leading,
   key_bytes, leading_bytes, ties, whole_keys_compare,

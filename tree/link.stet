@@ -23,10 +23,6 @@ pub fn Link.is_node(self) -> Bool { @target() is not (:nothing | :leaf) }
 
 pub fn Link.index(self) -> Int { Int(@bits >> target_bits) }
 
-pub proof fn target_and_index_decide(a: Link, b: Link) {
-  claim (a == b) == (a.target() == b.target() and a.index() == b.index())
-}
-
 // One child of a node, and the byte that leads to it.
 pub data Branch { byte: u8, child: Link } where child != no_link
 

@@ -25,7 +25,7 @@ internal spec fn NodeCounts.are_of(self, links: [Link]) -> Bool {
     and @node256 == links.count(link => link.target() == :node256)
 }
 
-// The rule on sizes, from NOTES.md and not from the code's constants.
+// The rule on sizes, from README.md's table of nodes and not from the code's constants.
 pub spec fn fits(target: Target, count: Int) -> Bool {
   match target {
     :node4 => 2 <= count <= 4

@@ -1,7 +1,7 @@
 import random { Rng }
 import ./link { Target }
 
-// The rule on sizes, from NOTES.md and not from the code's constants.
+// The rule on sizes, from README.md's table of nodes and not from the code's constants.
 table fits(target: Target, children: Int) -> Bool {
   :node4   | 2..=4    => true
   :node16  | 4..=16   => true
