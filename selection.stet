@@ -1,8 +1,5 @@
-// Conditions on a key's parts, and how a walk finds the keys that meet them.
-//
-// Keys are tested as bytes, so only those that match are decoded. A key that doesn't match says how
-// far the walk can skip: its first wrong field is also wrong for the keys next to it.
-part selection_proofs, selection_rules
+// Conditions on a key's parts, and how they become the bytes that each part allows.
+part selection_proofs, selection_removal, selection_rules, selection_walk
 
 import ./allowed { Allowed, Listed }
 import ./encoded_proofs { encodings_stay_apart, has_encoded_keys, is_encoded }
@@ -217,188 +214,5 @@ fn Limit.cut(self, part: Part, position: Int, outer: Side, inner: Side) -> Cut f
     :unbounded => if outer is :before { Cut.very_start() } else { Cut.very_end() }
     :including(value) => Cut { prefix: encode_field(part, position, value), side: outer }
     :excluding(value) => Cut { prefix: encode_field(part, position, value), side: inner }
-  }
-}
-
-// Takes a walk on to its next key that matches.
-internal fn Selection.next_match<V: Owned>(self, parts: [Part], edit walk: Walk<V>) -> Item<V>? {
-  from walk
-
-  proved require parts == @parts and has_encoded_keys(walk.tree, parts)
-
-  claim identical(walk.tree, old walk.tree) and walk.direction == old walk.direction
-  claim if result is some(item) {
-    (old walk).will_give(item.key)
-      and @matches(item.key)
-      and identical(walk.tree.value_of(item.key), some(item.value))
-      and every key: List<u8> {
-        if @matches(key) {
-          walk.will_give(key) == ((old walk).will_give(key) and key != item.key)
-            and (not walk.will_give(key) or is_sooner(item.key, key, walk.direction))
-        }
-      }
-  } else {
-    every key: List<u8> {
-      if @matches(key) { not (old walk).will_give(key) and not walk.will_give(key) }
-    }
-  }
-
-  claim never panics
-  claim terminates
-
-  var misses = 0
-  loop {
-    // No match has been passed.
-    invariant identical(walk.tree, old walk.tree) and walk.direction == old walk.direction
-    invariant every key: List<u8> {
-      if @matches(key) { walk.will_give(key) == (old walk).will_give(key) }
-    }
-
-    decreases walk.keys_left()
-
-    spec before = walk
-    item = try walk.next()
-    miss = @first_miss(parts, item.key) else {
-      if @spellings.allow(parts, item.key) { return item }
-      proof walk.has_fewer_left(before, item.key)
-      continue
-    }
-
-    // There may be little to skip, so searching a long list has to wait until misses have cost as
-    // much as it will.
-    misses += 1
-    if misses >= @allowed[miss.position].target_cost() {
-      walk.skip_toward(
-        @target_for(miss, walk.direction, proof_only(item.key)),
-        item.key,
-        miss.offset,
-      )
-      misses = 0
-    }
-
-    proof walk.has_fewer_left(before, item.key)
-  }
-}
-
-// A field that isn't allowed, with its part's position, and where it starts in its key's bytes.
-data Miss { field: [u8], position: Size, offset: Size }
-
-fn Selection.first_miss(self, parts: [Part], bytes: [u8]) -> Miss? {
-  from bytes
-
-  proved require parts == @parts and is_encoded(parts, bytes)
-
-  claim every key: List<Field> {
-    if is_key(@parts, key) and key_bytes(@parts, key) == bytes {
-      (result is none) == is_allowed(key, @parts, @allowed)
-    }
-  }
-
-  claim if result is some(miss) { @is_miss(miss, bytes) and not @matches(bytes) }
-  claim never panics
-  claim terminates
-
-  var offset = 0
-  for position, allowed in @allowed {
-    invariant starts_part(@parts, position, bytes, offset)
-
-    rest = bytes[offset..]
-    size = keys.field_size(parts[position], rest) else panic("the tree's keys were all encoded")
-    field = rest[..size]
-    proof next_part_starts(@parts, position, bytes, offset, field)
-    if not allowed.has(field) { return Miss { field, position, offset } }
-    offset += size
-  }
-
-  none
-}
-
-fn Selection.target_for(self, miss: Miss, direction: Direction, bytes: ProofOnly<[u8]>) -> [u8] {
-  from self
-
-  proved require @is_miss(miss, bytes)
-
-  claim @is_safe_skip(result, bytes, miss.offset, direction) by {
-    @skip_passes_no_match(miss, bytes, result, direction)
-  }
-
-  @allowed[miss.position].target_from(miss.field, direction, proof_only(@parts[miss.position]))
-}
-
-// A tree can't change during a walk, so keys are copied out before they're removed. Copying just a
-// few at a time needs little memory, and their nodes are still in the cache.
-const batch_size = 64
-
-internal fn Selection.remove_from<V: Owned>(self, parts: [Part], edit tree: Tree<V>) {
-  proved require parts == @parts and has_encoded_keys(tree, parts)
-
-  claim @only_loses_matches(old tree, tree)
-  claim every key: List<u8> { not (@matches(key) and tree.has_key(key)) }
-  claim never panics
-  claim terminates
-
-  var start = Cut.very_start()
-  loop {
-    invariant @only_loses_matches(old tree, tree)
-    invariant every key: List<u8> {
-      if @matches(key) and tree.has_key(key) { is_past(key, start.prefix, start.side) }
-    }
-
-    decreases tree.size()
-
-    batch = @batch_after(parts, tree, start)
-    last = batch.last() else return
-    proof encodings_stay_apart(@parts, last)
-    remove_each(edit tree, batch)
-    start = Cut { prefix: last, side: :after }
-  }
-}
-
-// Returns the first few keys that match, after the cut.
-fn Selection.batch_after<V: Owned>(
-  self,
-  parts: [Part],
-  tree: Tree<V>,
-  start: Cut,
-) -> List<List<u8>> {
-  proved require parts == @parts and has_encoded_keys(tree, parts)
-
-  claim every key in result { @matches(key) and tree.has_key(key) }
-  claim every key: List<u8> {
-    if @matches(key) and tree.has_key(key) and is_past(key, start.prefix, start.side) {
-      result.has(key) or (result.last() is some(last) and last.less(key))
-    }
-  }
-
-  claim never panics
-  claim terminates
-
-  var batch = List<List<u8>>(), walk = tree.walk(start, Cut.very_end())
-  spec whole = walk
-  while batch.size < batch_size {
-    invariant identical(walk.tree, tree) and walk.direction is :forwards
-    invariant every key in batch { @matches(key) and tree.has_key(key) }
-    invariant every key: List<u8> {
-      if @matches(key) and whole.will_give(key) and not batch.has(key) {
-        walk.will_give(key) and if batch.last() is some(last) { last.less(key) } else { true }
-      }
-    }
-
-    item = @next_match(parts, edit walk) else break
-    batch.push(item.key)
-  }
-
-  batch
-}
-
-fn remove_each<V: Owned>(edit tree: Tree<V>, batch: [List<u8>]) {
-  claim lacks_just(tree, old tree, batch)
-  claim never panics
-  claim terminates
-
-  for at, key in batch {
-    invariant lacks_just(tree, old tree, batch[..at])
-
-    _ = tree.remove(key)
   }
 }
