@@ -20,14 +20,11 @@ pub type Condition = any | one_of(List<Field>) | between(lower: Limit, upper: Li
 
 pub type Limit = unbounded | including(Field) | excluding(Field)
 
-// The conditions on some leading parts, as the bytes that each allows. It borrows nothing, so it
-// can be kept while a map changes.
-pub type Selection {
-  pub readonly parts: ProofOnly<List<Part>>,
-  allowed: List<Allowed>,
-  spellings: Spellings,
-}
-  claim are_of(@allowed, @parts)
+// The conditions on some leading parts, as the bytes that each allows.
+//
+// It doesn't hold the parts, so its methods are given those that it was made for. Borrowing them
+// would stop it from being kept while a map changes, and copying them would slow short scans.
+pub type Selection { allowed: List<Allowed>, spellings: Spellings }
 
 // A scan has a selection of its own, or borrows a prepared one.
 pub type HeldSelection = own(Selection) | borrowed(read Selection)
@@ -39,26 +36,27 @@ pub fn HeldSelection.get(self) -> read Selection {
   }
 }
 
-pub fn Selection.everything(parts: [Part]) -> Selection {
-  claim result.parts == parts
-  claim every key: List<Field> {
-    if is_key(parts, key) { result.matches(key_bytes(parts, key)) }
+pub fn Selection.everything() -> Selection {
+  claim every parts: List<Part> {
+    result.suits(parts) and every key: List<Field> {
+      if is_key(parts, key) { result.matches(parts, key_bytes(parts, key)) }
+    }
   }
 
-  Selection { parts: proof_only(parts), allowed: [], spellings: Spellings() }
+  Selection { allowed: [], spellings: Spellings() }
 }
 
 // Of the keys that sort with these leading fields, selects those that are spelled the same.
 pub fn Selection.spelled_as(parts: [Part], leading: [Field]) -> Selection {
   require leading.size <= parts.size
 
-  claim result.parts == parts
+  claim result.suits(parts)
   claim every key: List<Field> {
     if is_key(parts, key) and ties(parts, key, leading) {
-      result.matches(key_bytes(parts, key)) == identical(key[..leading.size], leading)
+      result.matches(parts, key_bytes(parts, key)) == identical(key[..leading.size], leading)
     }
   } by {
-    result.matches_what_it_allows()
+    result.matches_what_it_allows(parts)
   }
 
   claim never panics
@@ -77,7 +75,7 @@ pub fn Selection.spelled_as(parts: [Part], leading: [Field]) -> Selection {
     }
   }
 
-  Selection { parts: proof_only(parts), allowed: [], spellings }
+  Selection { allowed: [], spellings }
 }
 
 pub fn Selection.new(parts: [Part], conditions: [Condition]) -> Selection fails Mismatch {
@@ -115,14 +113,14 @@ fn Selection.allowing(
 ) -> Selection {
   proved require are_of(allowed, parts)
 
-  claim result.parts == parts
+  claim result.suits(parts)
   claim every key: List<Field> {
     if is_key(parts, key) {
-      result.matches(key_bytes(parts, key))
+      result.matches(parts, key_bytes(parts, key))
         == (is_allowed(key, parts, old allowed) and (old spellings).holds(key))
     }
   } by {
-    result.matches_what_it_allows()
+    result.matches_what_it_allows(parts)
   }
 
   // If any part allows nothing, saying so of the first lets a walk skip the whole map at once.
@@ -134,11 +132,11 @@ fn Selection.allowing(
         fields.empty_holds_nothing(part_bytes(parts[position], key[position]))
       }
 
-      return Selection { parts: proof_only(parts), allowed: [:listed(Listed([]))], spellings }
+      return Selection { allowed: [:listed(Listed([]))], spellings }
     }
   }
 
-  Selection { parts: proof_only(parts), allowed, spellings }
+  Selection { allowed, spellings }
 }
 
 fn Condition.allowed(self, part: Part, position: Int) -> Allowed fails Mismatch {

@@ -2,22 +2,25 @@
 part of selection
 
 // Whether these are the bytes of a key whose fields are all allowed, as they're spelled.
-pub spec fn Selection.matches(self, bytes: [u8]) -> Bool {
+pub spec fn Selection.matches(self, parts: [Part], bytes: [u8]) -> Bool {
   opaque
 
   any key: List<Field> {
-    key_bytes(@parts, key) == bytes and is_allowed(key, @parts, @allowed) and @spellings.holds(key)
+    key_bytes(parts, key) == bytes and is_allowed(key, parts, @allowed) and @spellings.holds(key)
   }
 }
 
 // Whether, of the keys with these parts, it matches just those that meet the conditions.
 pub spec fn Selection.is_for(self, parts: [Part], conditions: [Condition]) -> Bool {
-  @parts == parts and every key: List<Field> {
+  @suits(parts) and every key: List<Field> {
     if is_key(parts, key) {
-      @matches(key_bytes(parts, key)) == meets_all(parts, key, conditions)
+      @matches(parts, key_bytes(parts, key)) == meets_all(parts, key, conditions)
     }
   }
 }
+
+// Whether it can be used on keys with these parts.
+pub spec fn Selection.suits(self, parts: [Part]) -> Bool { are_of(@allowed, parts) }
 
 spec fn are_of(allowed: [Allowed], parts: [Part]) -> Bool {
   allowed.size <= parts.size and every i in 0..allowed.size { allowed[i].is_of(parts[i]) }
@@ -29,19 +32,19 @@ spec fn is_allowed(key: [Field], parts: [Part], allowed: [Allowed]) -> Bool {
     and every i in 0..allowed.size { allowed[i].holds(part_bytes(parts[i], key[i])) }
 }
 
-proof fn Selection.matches_what_it_allows(self) {
+proof fn Selection.matches_what_it_allows(self, parts: [Part]) {
   claim every key: List<Field> {
-    if is_key(@parts, key) {
-      @matches(key_bytes(@parts, key))
-        == (is_allowed(key, @parts, @allowed) and @spellings.holds(key))
+    if is_key(parts, key) {
+      @matches(parts, key_bytes(parts, key))
+        == (is_allowed(key, parts, @allowed) and @spellings.holds(key))
     }
   } by {
     prove every other: List<Field> {
-      if is_key(@parts, other) and key_bytes(@parts, other) == key_bytes(@parts, key) {
+      if is_key(parts, other) and key_bytes(parts, other) == key_bytes(parts, key) {
         identical(other, key)
       }
     } by {
-      whole_keys_compare(@parts, other, key)
+      whole_keys_compare(parts, other, key)
     }
   }
 }
@@ -108,23 +111,24 @@ proof fn next_part_starts(parts: [Part], position: Int, bytes: [u8], offset: Int
   claim starts_part(parts, position + 1, bytes, offset + field.size)
 }
 
-spec fn Selection.is_miss(self, miss: Miss, bytes: [u8]) -> Bool {
+spec fn Selection.is_miss(self, parts: [Part], miss: Miss, bytes: [u8]) -> Bool {
   miss.position < @allowed.size
-    and starts_part(@parts, miss.position, bytes, miss.offset)
-    and is_field(@parts[miss.position], miss.field)
+    and starts_part(parts, miss.position, bytes, miss.offset)
+    and is_field(parts[miss.position], miss.field)
     and begins(bytes[miss.offset..], miss.field)
     and not @allowed[miss.position].holds(miss.field)
 }
 
 spec fn Selection.is_safe_skip(
   self,
+  parts: [Part],
   target: [u8],
   bytes: [u8],
   offset: Size,
   direction: Direction,
 ) -> Bool {
   may_skip(bytes, target, bytes, offset, direction) and every other: List<u8> {
-    if @matches(other) and is_sooner(bytes, other, direction) {
+    if @matches(parts, other) and is_sooner(bytes, other, direction) {
       not may_skip(other, target, bytes, offset, direction)
     }
   }
@@ -134,23 +138,26 @@ spec fn Selection.is_safe_skip(
 // short of the target.
 proof fn Selection.skip_passes_no_match(
   self,
+  parts: [Part],
   miss: Miss,
   bytes: [u8],
   target: [u8],
   direction: Direction,
 ) {
-  require @is_miss(miss, bytes), target.size == 0 or is_field(@parts[miss.position], target)
+  require @suits(parts),
+    @is_miss(parts, miss, bytes),
+    target.size == 0 or is_field(parts[miss.position], target)
   require @allowed[miss.position].is_safe_target(target, miss.field, direction)
 
-  claim @is_safe_skip(target, bytes, miss.offset, direction)
+  claim @is_safe_skip(parts, target, bytes, miss.offset, direction)
 
-  part = @parts[miss.position]
+  part = parts[miss.position]
   rest = bytes[miss.offset..]
   first_field_decides(part, rest, miss.field, target)
   prove every other: List<u8> {
     every key: List<Field> {
-      if key_bytes(@parts, key) == other
-          and is_allowed(key, @parts, @allowed)
+      if key_bytes(parts, key) == other
+          and is_allowed(key, parts, @allowed)
           and is_sooner(bytes, other, direction)
           and agree(other, bytes, miss.offset) {
         not is_short_of(other[miss.offset..], target, rest, direction)
@@ -188,10 +195,15 @@ proof fn first_fields_decide(part: Part, a: [u8], first_a: [u8], b: [u8], first_
 }
 
 // Whether the only change to a tree is that some keys which match have gone.
-pub spec fn Selection.only_loses_matches<V: Owned>(self, before: Tree<V>, after: Tree<V>) -> Bool {
+pub spec fn Selection.only_loses_matches<V: Owned>(
+  self,
+  parts: [Part],
+  before: Tree<V>,
+  after: Tree<V>,
+) -> Bool {
   after.size() <= before.size() and every key: List<u8> {
     identical(after.value_of(key), before.value_of(key))
-      or (@matches(key) and not after.has_key(key))
+      or (@matches(parts, key) and not after.has_key(key))
   }
 }
 

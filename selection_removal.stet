@@ -6,25 +6,25 @@ part of selection
 const batch_size = 64
 
 internal fn Selection.remove_from<V: Owned>(self, parts: [Part], edit tree: Tree<V>) {
-  proved require parts == @parts and has_encoded_keys(tree, parts)
+  proved require @suits(parts) and has_encoded_keys(tree, parts)
 
-  claim @only_loses_matches(old tree, tree)
-  claim every key: List<u8> { not (@matches(key) and tree.has_key(key)) }
+  claim @only_loses_matches(parts, old tree, tree)
+  claim every key: List<u8> { not (@matches(parts, key) and tree.has_key(key)) }
   claim never panics
   claim terminates
 
   var start = Cut.very_start()
   loop {
-    invariant @only_loses_matches(old tree, tree)
+    invariant @only_loses_matches(parts, old tree, tree)
     invariant every key: List<u8> {
-      if @matches(key) and tree.has_key(key) { is_past(key, start.prefix, start.side) }
+      if @matches(parts, key) and tree.has_key(key) { is_past(key, start.prefix, start.side) }
     }
 
     decreases tree.size()
 
     batch = @batch_after(parts, tree, start)
     last = batch.last() else return
-    proof encodings_stay_apart(@parts, last)
+    proof encodings_stay_apart(parts, last)
     remove_each(edit tree, batch)
     start = Cut { prefix: last, side: :after }
   }
@@ -37,11 +37,11 @@ fn Selection.batch_after<V: Owned>(
   tree: Tree<V>,
   start: Cut,
 ) -> List<List<u8>> {
-  proved require parts == @parts and has_encoded_keys(tree, parts)
+  proved require @suits(parts) and has_encoded_keys(tree, parts)
 
-  claim every key in result { @matches(key) and tree.has_key(key) }
+  claim every key in result { @matches(parts, key) and tree.has_key(key) }
   claim every key: List<u8> {
-    if @matches(key) and tree.has_key(key) and is_past(key, start.prefix, start.side) {
+    if @matches(parts, key) and tree.has_key(key) and is_past(key, start.prefix, start.side) {
       result.has(key) or (result.last() is some(last) and last.less(key))
     }
   }
@@ -53,9 +53,9 @@ fn Selection.batch_after<V: Owned>(
   spec whole = walk
   while batch.size < batch_size {
     invariant identical(walk.tree, tree) and walk.direction is :forwards
-    invariant every key in batch { @matches(key) and tree.has_key(key) }
+    invariant every key in batch { @matches(parts, key) and tree.has_key(key) }
     invariant every key: List<u8> {
-      if @matches(key) and whole.will_give(key) and not batch.has(key) {
+      if @matches(parts, key) and whole.will_give(key) and not batch.has(key) {
         walk.will_give(key) and if batch.last() is some(last) { last.less(key) } else { true }
       }
     }

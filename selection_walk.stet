@@ -8,22 +8,22 @@ part of selection
 internal fn Selection.next_match<V: Owned>(self, parts: [Part], edit walk: Walk<V>) -> Item<V>? {
   from walk
 
-  proved require parts == @parts and has_encoded_keys(walk.tree, parts)
+  proved require @suits(parts) and has_encoded_keys(walk.tree, parts)
 
   claim identical(walk.tree, old walk.tree) and walk.direction == old walk.direction
   claim if result is some(item) {
     (old walk).will_give(item.key)
-      and @matches(item.key)
+      and @matches(parts, item.key)
       and identical(walk.tree.value_of(item.key), some(item.value))
       and every key: List<u8> {
-        if @matches(key) {
+        if @matches(parts, key) {
           walk.will_give(key) == ((old walk).will_give(key) and key != item.key)
             and (not walk.will_give(key) or is_sooner(item.key, key, walk.direction))
         }
       }
   } else {
     every key: List<u8> {
-      if @matches(key) { not (old walk).will_give(key) and not walk.will_give(key) }
+      if @matches(parts, key) { not (old walk).will_give(key) and not walk.will_give(key) }
     }
   }
 
@@ -35,7 +35,7 @@ internal fn Selection.next_match<V: Owned>(self, parts: [Part], edit walk: Walk<
     // No match has been passed.
     invariant identical(walk.tree, old walk.tree) and walk.direction == old walk.direction
     invariant every key: List<u8> {
-      if @matches(key) { walk.will_give(key) == (old walk).will_give(key) }
+      if @matches(parts, key) { walk.will_give(key) == (old walk).will_give(key) }
     }
 
     decreases walk.keys_left()
@@ -53,7 +53,7 @@ internal fn Selection.next_match<V: Owned>(self, parts: [Part], edit walk: Walk<
     misses += 1
     if misses >= @allowed[miss.position].target_cost() {
       walk.skip_toward(
-        @target_for(miss, walk.direction, proof_only(item.key)),
+        @target_for(proof_only(parts), miss, walk.direction, proof_only(item.key)),
         item.key,
         miss.offset,
       )
@@ -70,26 +70,26 @@ data Miss { field: [u8], position: Size, offset: Size }
 fn Selection.first_miss(self, parts: [Part], bytes: [u8]) -> Miss? {
   from bytes
 
-  proved require parts == @parts and is_encoded(parts, bytes)
+  proved require @suits(parts) and is_encoded(parts, bytes)
 
   claim every key: List<Field> {
-    if is_key(@parts, key) and key_bytes(@parts, key) == bytes {
-      (result is none) == is_allowed(key, @parts, @allowed)
+    if is_key(parts, key) and key_bytes(parts, key) == bytes {
+      (result is none) == is_allowed(key, parts, @allowed)
     }
   }
 
-  claim if result is some(miss) { @is_miss(miss, bytes) and not @matches(bytes) }
+  claim if result is some(miss) { @is_miss(parts, miss, bytes) and not @matches(parts, bytes) }
   claim never panics
   claim terminates
 
   var offset = 0
   for position, allowed in @allowed {
-    invariant starts_part(@parts, position, bytes, offset)
+    invariant starts_part(parts, position, bytes, offset)
 
     rest = bytes[offset..]
     size = keys.field_size(parts[position], rest) else panic("the tree's keys were all encoded")
     field = rest[..size]
-    proof next_part_starts(@parts, position, bytes, offset, field)
+    proof next_part_starts(parts, position, bytes, offset, field)
     if not allowed.has(field) { return Miss { field, position, offset } }
     offset += size
   }
@@ -97,14 +97,20 @@ fn Selection.first_miss(self, parts: [Part], bytes: [u8]) -> Miss? {
   none
 }
 
-fn Selection.target_for(self, miss: Miss, direction: Direction, bytes: ProofOnly<[u8]>) -> [u8] {
+fn Selection.target_for(
+  self,
+  parts: ProofOnly<[Part]>,
+  miss: Miss,
+  direction: Direction,
+  bytes: ProofOnly<[u8]>,
+) -> [u8] {
   from self
 
-  proved require @is_miss(miss, bytes)
+  proved require @suits(parts) and @is_miss(parts, miss, bytes)
 
-  claim @is_safe_skip(result, bytes, miss.offset, direction) by {
-    @skip_passes_no_match(miss, bytes, result, direction)
+  claim @is_safe_skip(parts, result, bytes, miss.offset, direction) by {
+    @skip_passes_no_match(parts, miss, bytes, result, direction)
   }
 
-  @allowed[miss.position].target_from(miss.field, direction, proof_only(@parts[miss.position]))
+  @allowed[miss.position].target_from(miss.field, direction, proof_only(parts[miss.position]))
 }

@@ -181,7 +181,7 @@ pub data Entry<V: Owned> { key: List<Field>, value: read V }
 // Gives entries in the map's order or its reverse, and finds each one only when it's asked for. It
 // borrows the map, so the map can't change while the scan is in use.
 pub type Scan<V: Owned> { parts: [Part], walk: Walk<V>, selection: HeldSelection }
-  claim has_encoded_keys(@walk.tree, @parts) and @selection.get().parts == @parts
+  claim has_encoded_keys(@walk.tree, @parts) and @selection.get().suits(@parts)
 
 pub Scan<V> is Iterator {
   fn next(edit self) -> Entry<V>? {
@@ -218,7 +218,7 @@ pub fn TupleMap.entries(self, direction: Direction = :forwards) -> Scan<V> {
   claim never panics
   claim terminates
 
-  @scan(Cut.very_start(), Cut.very_end(), :own(Selection.everything(@parts)), direction)
+  @scan(Cut.very_start(), Cut.very_end(), :own(Selection.everything()), direction)
 }
 
 // Scans the keys whose leading fields equal these. A field is matched whole, so "east" doesn't
@@ -278,7 +278,7 @@ pub fn TupleMap.range(self, start: Bound, end: Bound, direction: Direction = :fo
     :excluding(fields) => @cut(fields, :before)
   }
 
-  @scan(first, last, :own(Selection.everything(@parts)), direction)
+  @scan(first, last, :own(Selection.everything()), direction)
 }
 
 // Scans the keys whose every field meets the condition at its position. If there are fewer
@@ -395,7 +395,7 @@ fn TupleMap.scan(
 ) -> Scan<V> {
   from self, selected
 
-  proved require selected.get().parts == @parts
+  proved require selected.get().suits(@parts)
 
   (start, end) = if direction is :forwards { (first, last) } else { (last, first) }
   Scan { parts: @parts, walk: @tree.walk(start, end, direction), selection: selected }

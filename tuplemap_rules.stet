@@ -31,7 +31,7 @@ pub spec fn TupleMap.selects(self, key: [Field], conditions: [Condition]) -> Boo
 pub spec fn Scan.will_give(self, key: [Field]) -> Bool {
   is_key(@parts, key)
     and @walk.will_give(key_bytes(@parts, key))
-    and @selection.get().matches(key_bytes(@parts, key))
+    and @selection.get().matches(@parts, key_bytes(@parts, key))
 }
 
 pub spec fn Scan.direction(self) -> Direction { @walk.direction }
