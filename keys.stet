@@ -60,8 +60,12 @@ pub fn encode(parts: [Part], key: [Field]) -> List<u8> fails Mismatch {
   claim never panics
   claim terminates
 
-  if key.size < parts.size { fail :wrong_count(parts.size, key.size) }
-  encode_fields(parts, key, is_whole_key: true)
+  if key.size != parts.size { fail :wrong_count(parts.size, key.size) }
+
+  var out = List<u8>()
+  has_spellings = write_fields(edit out, parts, key)
+  if has_spellings { write_spellings(edit out, parts, key) }
+  out
 }
 
 // Returns the bytes of a key's first few fields. A whole key's bytes start with these exactly when
@@ -73,31 +77,38 @@ pub fn encode_leading(parts: [Part], fields: [Field]) -> List<u8> fails Mismatch
   claim never panics
   claim terminates
 
-  encode_fields(parts, fields, is_whole_key: false)
+  if fields.size > parts.size { fail :wrong_count(parts.size, fields.size) }
+
+  var out = List<u8>()
+  _ = write_fields(edit out, parts, fields)
+  out
 }
 
-fn encode_fields(parts: [Part], fields: [Field], is_whole_key: Bool) -> List<u8> fails Mismatch {
-  require not is_whole_key or fields.size >= parts.size
+// Writes the fields as they sort, and returns whether any is of a part that ignores case. That flag
+// saves an ordinary key a second pass over its parts, and `inline` saves a call. Each would add
+// several percent to a lookup.
+inline fn write_fields(edit out: List<u8>, parts: [Part], fields: [Field]) -> Bool fails Mismatch {
+  proved require fields.size <= parts.size
 
   claim succeeds == is_leading(parts, fields)
   claim if succeeds {
-    result == if is_whole_key { key_bytes(parts, fields) } else { leading_bytes(parts, fields) }
+    out == old out + leading_bytes(parts, fields)
+      and (result or spelling_bytes(parts, fields).size == 0)
   }
 
   claim if fails mismatch { mismatch.explains_leading(parts, fields) }
   claim never panics
   claim terminates
 
-  if fields.size > parts.size { fail :wrong_count(parts.size, fields.size) }
-
-  var out = List<u8>(), has_spellings = false
+  var has_spellings = false
   out.reserve(64)  // Most keys then take just one allocation.
   for position, field in fields {
-    invariant out == leading_bytes(parts, fields[..position])
+    invariant out == old out + leading_bytes(parts, fields[..position])
     invariant is_leading(parts, fields[..position])
     invariant has_spellings or spelling_bytes(parts, fields[..position]).size == 0
 
-    proof key_bytes_push(parts, fields[..position], field)
+    proof leading_bytes_push(parts, fields[..position], field)
+    proof spelling_bytes_push(parts, fields[..position], field)
     expected = parts[position].kind
     if field.kind() != expected { fail :wrong_kind(position, expected, field.kind()) }
 
@@ -105,8 +116,7 @@ fn encode_fields(parts: [Part], fields: [Field], is_whole_key: Bool) -> List<u8>
     if parts[position].ignores_case { has_spellings = true }
   }
 
-  if is_whole_key and has_spellings { write_spellings(edit out, parts, fields) }
-  out
+  has_spellings
 }
 
 // Returns the bytes of one field, for the part that's at this position in a key.
@@ -216,6 +226,7 @@ pub fn decode(parts: [Part], bytes: [u8]) -> List<Field>? {
     }
   }
 
+  // For the speed of scans, the flag saves an ordinary key a second pass over its parts.
   var key = List<Field>(), rest = bytes, has_spellings = false
   key.reserve_exact(parts.size)
   for position, part in parts {
@@ -278,7 +289,7 @@ fn with_spellings(parts: [Part], take key: List<Field>, input: [u8]) -> List<Fie
       rest = rest[size..]
     }
 
-    proof key_bytes_push(parts, done, key[position])
+    proof spelling_bytes_push(parts, done, key[position])
   }
 
   if rest.is_empty() { key } else { none }

@@ -103,14 +103,20 @@ proof fn folding_escaped(bytes: [u8]) {
   if bytes.size > 0 { folding_escaped(bytes[1..]) }
 }
 
-proof fn key_bytes_push(parts: [Part], fields: [Field], field: Field) {
+proof fn leading_bytes_push(parts: [Part], fields: [Field], field: Field) {
   require fields.size < parts.size
 
   claim leading_bytes(parts, fields + [field])
     == leading_bytes(parts, fields) + part_bytes(parts[fields.size], field)
 
+  if fields.size > 0 { leading_bytes_push(parts[1..], fields[1..], field) }
+}
+
+proof fn spelling_bytes_push(parts: [Part], fields: [Field], field: Field) {
+  require fields.size < parts.size
+
   claim spelling_bytes(parts, fields + [field])
     == spelling_bytes(parts, fields) + spelling(parts[fields.size], field)
 
-  if fields.size > 0 { key_bytes_push(parts[1..], fields[1..], field) }
+  if fields.size > 0 { spelling_bytes_push(parts[1..], fields[1..], field) }
 }
