@@ -28,5 +28,7 @@ run_example() {
   printf "$2" | diff - printed
 }
 
-run_example 1 'Cy\nBo 30\nAnn -5\nCy\nBo\n2 removed\nAnn\nde Vries\nZoe\n'
-run_example 2 '[1, 3]\n[4, 5]\n'
+run_example 1 'Cy\nBo\nAnn\n'
+run_example 2 'Cy\nBo\n2 removed\n'
+run_example 3 '[1, 3]\n[4, 5]\n'
+run_example 4 'Ann\nde Vries\nZoe\n'
