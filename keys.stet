@@ -103,8 +103,11 @@ inline fn write_fields(edit out: List<u8>, parts: [Part], fields: [Field]) -> Bo
   var has_spellings = false
   out.reserve(64)  // Most keys then take just one allocation.
   for position, field in fields {
+    // The fields so far have been checked and written.
     invariant out == old out + leading_bytes(parts, fields[..position])
-    invariant is_leading(parts, fields[..position])
+      and is_leading(parts, fields[..position])
+
+    // While the flag is false, there's no spelling to leave out.
     invariant has_spellings or spelling_bytes(parts, fields[..position]).size == 0
 
     proof leading_bytes_push(parts, fields[..position], field)
